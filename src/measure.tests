@@ -1,0 +1,60 @@
+// Slow and plain measurements of closed paths, which know nothing about gears.
+import ./plane { Point }
+
+pub fn edges(path: [Point]) -> List<(Point, Point)> {
+  List.filled_by(path.size, at => (path[at], path[(at + 1) % path.size]))
+}
+
+pub fn distance_to_edge(at: Point, from: Point, to: Point) -> F64 {
+  along = to - from
+  if along.length_squared() == 0.0 { return (at - from).length() }
+  share = ((at - from).dot(along) / along.length_squared()).clamp(0.0, 1.0)
+  (at - from.mix(to, share)).length()
+}
+
+pub fn distance_to(path: [Point], at: Point) -> F64 {
+  var nearest = F64.infinity(), from = path[path.size - 1]
+  for to in path {
+    nearest = min(nearest, distance_to_edge(at, from, to))
+    from = to
+  }
+
+  nearest
+}
+
+pub fn encloses(path: [Point], at: Point) -> Bool {
+  var inside = false, from = path[path.size - 1]
+  for to in path {
+    if (from.y > at.y) != (to.y > at.y)
+        and ((to - from).cross(at - from) > 0.0) == (to.y > from.y) {
+      inside = not inside
+    }
+
+    from = to
+  }
+
+  inside
+}
+
+fn straddles(edge: (Point, Point), line: (Point, Point)) -> Bool {
+  along = line.1 - line.0
+  along.cross(edge.0 - line.0) * along.cross(edge.1 - line.0) < -1e-18
+}
+
+// Whether any two of these edges cross.
+pub fn any_cross(edges: [(Point, Point)]) -> Bool {
+  sorted = edges.sorted_by(edge => min(edge.0.x, edge.1.x))
+  for at, edge in sorted {
+    for other in sorted[at + 1..] {
+      if min(other.0.x, other.1.x) > max(edge.0.x, edge.1.x) { break }
+      if straddles(edge, other) and straddles(other, edge) { return true }
+    }
+  }
+
+  false
+}
+
+// How many times a path rises through a level, which is how many teeth it has.
+pub fn rises(path: [Point], is_above: fn(Point) -> Bool) -> Int {
+  edges(path).count(((from, to)) => not is_above(from) and is_above(to))
+}
