@@ -1,0 +1,133 @@
+// Fits two parts to each other, or says why they won't run together.
+import math { pi }
+import ./form { Form, involute, pressure_angle }
+import ./part { Part }
+import ./request { Request }
+
+pub type Pair {
+  pub readonly request: Request,
+  pub readonly gear: Part,
+  pub readonly mate: Part,
+
+  // How much farther apart the two sit than their pitch lines would put them.
+  pub readonly spread: F64,
+
+  // The contact ratio: how many teeth are pushing, on average.
+  pub readonly contact: F64,
+}
+  // The next tooth takes over before the last one lets go.
+  claim @contact >= 1.0
+
+  // Each part is what was asked for.
+  claim @gear.form.kind is :gear and @gear.form.teeth == @request.teeth
+  claim @mate.form.kind == @request.mate and @mate.form.teeth == @request.mate_teeth
+
+pub type Rejection =
+  | lets_go(contact: F64)
+  | too_much_play
+  | blade_too_wide(widest: F64)
+  | axle_too_wide(widest: F64)
+  | ring_too_small
+
+// Two gears that are shifted outward sit farther apart, and push on each other at a steeper angle.
+data Spacing {
+  spread: F64 = 0.0,
+  stretch: F64 = 1.0,  // The circles that roll on each other, as a multiple of the pitch circles.
+  slack: F64 = 0.0,    // The string between the two pitch circles.
+}
+
+fn spacing(request: Request, total_shift: F64) -> Spacing {
+  if total_shift == 0.0 { return Spacing {} }
+  standard = F64(request.teeth + request.mate_teeth) * request.sizes.module / 2.0
+  wanted = involute(pressure_angle) + total_shift * pressure_angle.tan() / standard
+  angle = form.last_where(pressure_angle, pi / 2.0, trial => involute(trial) <= wanted)
+  stretch = pressure_angle.cos() / angle.cos()
+  Spacing {
+    spread: standard * (stretch - 1.0),
+    stretch,
+    slack: standard * (stretch * angle.sin() - pressure_angle.sin()),
+  }
+}
+
+// A tip is full height unless it would chip, or dig into the other gear below its involute.
+fn tip_height(own: Form, other: Form, slack: F64) -> F64 {
+  var limit = own.full_height()
+  if other.kind is :gear and other.radius() is some(radius) {
+    limit = min(limit, own.height_after(radius * pressure_angle.sin() + slack))
+  }
+
+  own.sturdy_tip(limit) else fail Rejection.too_much_play
+}
+
+// Whether a gear's tips would hit its ring's as they leave the mesh. The two tip circles cross at
+// one place, which the ring's tooth has to pass before the gear's gets there.
+fn tips_collide(gear: Part, ring: Part) -> Bool {
+  distance = ring.radius_at(0.0) - gear.radius_at(0.0)
+  inner = gear.radius_at(gear.tip)
+  outer = ring.radius_at(ring.tip)
+  if inner >= outer + distance { return true }
+
+  between = outer * outer - inner * inner
+  gear_turn = ((between - distance * distance) / (2.0 * distance * inner)).acos()
+    + involute(gear.form.lean(gear.tip))
+    - involute(pressure_angle)
+  ring_turn = ((between + distance * distance) / (2.0 * distance * outer)).acos()
+    + involute(ring.form.lean(ring.tip))
+    - involute(pressure_angle)
+  gear_turn * F64(gear.form.teeth) < ring_turn * F64(ring.form.teeth)
+}
+
+fn check_fit(gear: Part, mate: Part, sizes: request.Sizes) {
+  if mate.form.kind is :ring and tips_collide(gear, mate) { fail Rejection.ring_too_small }
+
+  widest_blade = min(gear.widest_blade(), mate.widest_blade())
+  if sizes.blade >= widest_blade { fail Rejection.blade_too_wide(widest_blade) }
+
+  var widest_axle = 2.0 * gear.radius_at(gear.root())
+  if mate.form.kind is :gear {
+    widest_axle = min(widest_axle, 2.0 * mate.radius_at(mate.root()))
+  }
+
+  if sizes.axle >= widest_axle { fail Rejection.axle_too_wide(widest_axle) }
+}
+
+pub fn design(request: Request) -> Pair {
+  claim if succeeds { identical(result.request, request) }
+
+  sizes = request.sizes
+  module = sizes.module
+  if request.mate is :ring and request.mate_teeth <= request.teeth { fail Rejection.ring_too_small }
+
+  // A ring or a rack can't be undercut, so it gives way by as much as its gear is shifted.
+  shift = form.shift_against_undercut(request.teeth, module)
+  mate_shift = match request.mate {
+    :gear => form.shift_against_undercut(request.mate_teeth, module)
+    :ring | :rack => -shift
+  }
+
+  apart = spacing(request, shift + mate_shift)
+  thinning = sizes.play / 2.0 / apart.stretch
+  gear_form = Form { kind: :gear, teeth: request.teeth, module, shift, thinning }
+  mate_form = Form { ..gear_form, kind: request.mate, teeth: request.mate_teeth, shift: mate_shift }
+  gear_tip = tip_height(gear_form, mate_form, apart.slack)
+  mate_tip = tip_height(mate_form, gear_form, apart.slack)
+
+  in_touch = gear_form.travel_to(gear_tip) + mate_form.travel_to(mate_tip) - apart.slack
+  contact = in_touch / (gear_form.pitch() * pressure_angle.cos())
+  if not (contact >= 1.0) { fail Rejection.lets_go(contact) }
+
+  gear = Part { form: gear_form, tip: gear_tip, reach: apart.spread - mate_tip, rim: sizes.rim }
+  mate = Part { form: mate_form, tip: mate_tip, reach: apart.spread - gear_tip, rim: sizes.rim }
+  check_fit(gear, mate, sizes)
+  Pair { request, gear, mate, spread: apart.spread, contact }
+}
+
+// From the gear's axle to its mate's, or to the center of a ring, or to the back of a rack.
+pub fn Pair.distance(self) -> F64 {
+  radius = @gear.radius_at(0.0)
+  match @mate.form.kind {
+    :gear => @mate.radius_at(0.0) + radius + @spread
+    :ring => @mate.radius_at(0.0) - radius
+    :rack => radius - @mate.back()
+  }
+}
