@@ -12,15 +12,21 @@ pub fn distance_to_edge(at: Point, from: Point, to: Point) -> F64 {
   (at - from.mix(to, share)).length()
 }
 
-pub fn distance_to(path: [Point], at: Point) -> F64 {
-  var nearest = F64.infinity(), from = path[path.size - 1]
+// The distance from a point to a path, or `limit` if that's less.
+pub fn distance_within(path: [Point], at: Point, limit: F64) -> F64 {
+  var nearest = limit, from = path[path.size - 1]
   for to in path {
-    nearest = min(nearest, distance_to_edge(at, from, to))
+    if min(from.x, to.x) - nearest <= at.x <= max(from.x, to.x) + nearest {
+      nearest = min(nearest, distance_to_edge(at, from, to))
+    }
+
     from = to
   }
 
   nearest
 }
+
+pub fn distance_to(path: [Point], at: Point) -> F64 { distance_within(path, at, F64.infinity()) }
 
 pub fn encloses(path: [Point], at: Point) -> Bool {
   var inside = false, from = path[path.size - 1]
