@@ -16,3 +16,70 @@ pub data Sizes {
 
 // The first of a pair is always a plain gear.
 pub data Request { teeth: Teeth, mate: Kind, mate_teeth: Teeth, sizes: Sizes = Sizes {} }
+
+pub type Mistake = bad_counts | bad_teeth | unknown_size(Text) | bad_size(Text, range: Text)
+
+pub fn Mistake.message(self) -> Text {
+  match self {
+    :bad_counts => "expected two tooth counts, as in 12:36, 12:ring48 or 12:rack20"
+    :bad_teeth => "a tooth count has to be from 3 to 10,000"
+    :unknown_size(name) => "there's no size named '{name}'"
+    :bad_size(name, range) => "expected {name}= and then {range}"
+  }
+}
+
+fn parse_teeth(digits: Str) -> Teeth {
+  if digits.is_empty() or not digits.bytes.all(byte => byte.is_digit()) { fail Mistake.bad_counts }
+  count = digits.to_int() else fail Mistake.bad_teeth
+  Teeth.of(count) else fail Mistake.bad_teeth
+}
+
+fn parse_module(name: Str, value: Str) -> Module {
+  if value.to_float() is some(number) and Module.of(number) is some(size) { return size }
+  fail Mistake.bad_size(name, "a number from 0.1 to 100")
+}
+
+fn parse_allowance(name: Str, value: Str) -> Allowance {
+  if value.to_float() is some(number) and Allowance.of(number) is some(size) { return size }
+  fail Mistake.bad_size(name, "a number from 0 to 1,000")
+}
+
+fn parse_thickness(name: Str, value: Str) -> Thickness {
+  if value.to_float() is some(number) and Thickness.of(number) is some(size) { return size }
+  fail Mistake.bad_size(name, "a number from 0.1 to 1,000")
+}
+
+fn Sizes.set(edit self, name: Str, value: Str) {
+  match name {
+    "module" => @module = parse_module(name, value)
+    "play" => @play = parse_allowance(name, value)
+    "blade" => @blade = parse_allowance(name, value)
+    "axle" => @axle = parse_thickness(name, value)
+    "rim" => @rim = parse_thickness(name, value)
+    else => fail Mistake.unknown_size(name)
+  }
+}
+
+// Reads a pair such as "12:36" or "10:ring48,module=5,play=0.2".
+pub fn parse(text: Str, defaults: Sizes) -> Request {
+  (counts, own_sizes) = text.cut(',')
+  (first, some(second)) = counts.cut(':') else fail Mistake.bad_counts
+  teeth = parse_teeth(first)
+  mate = Kind.all.first_where(kind => second.starts_with(kind.name)) else Kind.gear
+  mate_teeth = parse_teeth(second.trim_prefix(mate.name))
+
+  var sizes = defaults
+  if own_sizes is some(settings) {
+    for setting in settings.split(',') {
+      (name, value) = setting.cut('=')
+      sizes.set(name, value else "")
+    }
+  }
+
+  Request { teeth, mate, mate_teeth, sizes }
+}
+
+// The tooth counts, as they're written on the command line.
+pub fn Request.name(self) -> Text {
+  "{@teeth}:{if @mate is :gear { "" } else { @mate.name }}{@mate_teeth}"
+}

@@ -1,0 +1,78 @@
+// What's said about a pair, in the summary and on the drawing.
+import ./pair { Pair, Rejection }
+import ./part { Part }
+
+// Below this contact ratio, a small slip of the saw is enough to make a tooth let go early.
+const comfortable_contact = 1.1
+
+pub fn mm(length: F64) -> Text { "{length.to_fixed(2)} mm" }
+
+// For limits, where rounding up would make a number that fails look like one that passes.
+fn rounded_down(number: F64) -> Text { ((number * 100.0).floor() / 100.0).to_fixed(2) }
+
+pub fn part_name(part: Part) -> Text { "{part.form.teeth}-tooth {part.form.kind.noun}" }
+
+pub fn sizes(pair: Pair) -> Text {
+  chosen = pair.request.sizes
+  "module {chosen.module} mm, play {chosen.play} mm, blade {chosen.blade} mm"
+}
+
+pub fn drilling(pair: Pair) -> Text {
+  distance = mm(pair.distance())
+  match pair.request.mate {
+    :gear => "Drill the axles {distance} apart."
+    :ring => "Drill the axle {distance} from the ring's center."
+    :rack => "Drill the axle {distance} from the rack's back."
+  }
+}
+
+pub fn motion(pair: Pair) -> Text {
+  teeth = F64(pair.request.teeth)
+  gearing = match pair.request.mate {
+    :gear | :ring => "The ratio is {(F64(pair.request.mate_teeth) / teeth).round_to(4)} to 1"
+    :rack => "Each turn moves the rack {mm(teeth * pair.gear.form.pitch())}"
+  }
+
+  "{gearing}, with {rounded_down(pair.contact)} teeth in contact on average."
+}
+
+// What was changed from the standard shape, and what to be careful of.
+pub fn remarks(pair: Pair) -> List<Text> {
+  var lines = List<Text>()
+  for part in [pair.gear, pair.mate] {
+    if part.form.shift > 0.0 {
+      lines.push("The {part_name(part)} is shifted out {mm(part.form.shift)} to avoid undercut.")
+    }
+
+    if part.tip < part.form.full_height() {
+      lines.push(
+        "The {part_name(part)} has its tips shortened by {mm(part.form.full_height() - part.tip)}."
+      )
+    }
+  }
+
+  if pair.contact < comfortable_contact {
+    lines.push("Careful: the teeth only just hand over, so saw and drill exactly.")
+  }
+
+  lines.dedup()
+  lines
+}
+
+pub fn summary(pair: Pair) -> Text {
+  lines = [drilling(pair), motion(pair)] + remarks(pair)
+  "{pair.request.name()} ({sizes(pair)})\n  {lines.join("\n  ")}"
+}
+
+pub fn why_rejected(rejection: Rejection) -> Text {
+  match rejection {
+    :lets_go(contact) => "one tooth would let go before the next takes over "
+      + "(contact ratio {rounded_down(contact)}, needs 1). Use more teeth or less play"
+    :too_much_play => "that much play leaves no tooth. Use less play or a larger module"
+    :blade_too_wide(widest) => "the blade can't turn between the teeth. "
+      + "Use one under {rounded_down(widest)} mm, or a larger module"
+    :axle_too_wide(widest) => "the axle hole would cut through the roots. "
+      + "Use an axle well under {rounded_down(widest)} mm, or a larger module"
+    :ring_too_small => "the gear's tips would hit the ring's. Give the ring more teeth"
+  }
+}
