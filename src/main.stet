@@ -4,6 +4,7 @@ import io
 import system
 import ./pair { Pair }
 import ./request { Allowance, Module, Request, Sizes, Thickness }
+import ./sheet
 import ./words
 
 const usual = Sizes {}
@@ -16,6 +17,7 @@ type PairTexts = List<Text> where it.size > 0
 // for a gear on a rack. It can have its own sizes, as in 12:36,module=5,play=0.2,blade=1.
 data Options {
   pairs: PairTexts,
+  out: cli.File?,                  // save the drawing here, instead of printing it
   module: Module = usual.module,   // tooth size: the pitch diameter for each tooth
   play: Allowance = usual.play,    // how far one gear can move while the other is held
   blade: Allowance = usual.blade,  // the width of the blade's cut, or 0 to draw the finished edge
@@ -25,6 +27,7 @@ data Options {
 
 Options is cli.Cli {
   pairs as "PAIR",
+  out as "-o --out FILE",
   module as "-m --module MM",
   play as "-p --play MM",
   blade as "-b --blade MM",
@@ -34,6 +37,7 @@ Options is cli.Cli {
 
 const rejected: u8 = 1
 const misused: u8 = 2
+const output_lost: u8 = 3
 
 fn Options.sizes(self) -> Sizes {
   Sizes { module: @module, play: @play, blade: @blade, axle: @axle, rim: @rim }
@@ -65,6 +69,12 @@ fn main() -> u8 {
 
   if pairs.size < requests.size { return rejected }
 
+  drawing = sheet.svg(pairs)
+  io.save_or_print(options.out?.path(), add => add(drawing)) catch e {
+    return complain(output_lost, "can't write the drawing: {e}")
+  }
+
+  // This goes to standard error, so that it can't end up in the drawing.
   for each_pair in pairs { io.print_error(words.summary(each_pair)) }
   0
 }

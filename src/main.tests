@@ -1,5 +1,5 @@
 // These tests run the real main on a simulated machine.
-import server/scenarios { CommandResult, run_command }
+import server/scenarios { CommandResult, read_file, run_command }
 
 fn with_tool(scene: fn()) { scenarios.run(main, autostart: false, scene) }
 
@@ -44,6 +44,21 @@ test "every pair that won't run is rejected, with its reason" with scenarios {
       gears: 8:20,axle=30 is rejected: the axle hole would cut through the roots. Use an axle well under 24.19 mm, or a larger module
 
       """
+  })
+}
+
+test "the drawing is printed, or saved by --out" with scenarios {
+  with_tool(() => {
+    printed = run_command("9:14").stdout
+    expect printed.starts_with("<svg ") and printed.ends_with("</svg>\n")
+    expect run_command("9:14 -o plan.svg").stdout == ""
+    expect read_file("plan.svg") == printed
+
+    // A rejected pair leaves the last drawing alone.
+    expect run_command("12:20 6:6 -o plan.svg").exit_code == 1
+    expect read_file("plan.svg") == printed
+
+    expect run_command("9:14 -o missing/plan.svg").exit_code == 3
   })
 }
 

@@ -17,6 +17,11 @@ pub fn sizes(pair: Pair) -> Text {
   "module {chosen.module} mm, play {chosen.play} mm, blade {chosen.blade} mm"
 }
 
+pub fn sawing(pair: Pair) -> Str {
+  if pair.request.sizes.blade == 0.0 { return "Saw beside the line, in the waste." }
+  "Saw down the middle of the line."
+}
+
 pub fn drilling(pair: Pair) -> Text {
   distance = mm(pair.distance())
   match pair.request.mate {

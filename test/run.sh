@@ -4,6 +4,7 @@ set -eu
 
 "$PROGRAM" 20:40 > out.svg 2> summary
 grep -qF 'Drill the axles 120.00 mm apart.' summary
+grep -qF '40-tooth gear' out.svg
 
 code=0
 "$PROGRAM" 6:6 > out.svg 2> summary || code=$?

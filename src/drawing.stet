@@ -1,0 +1,130 @@
+// Shapes on a sheet of paper, and the SVG for them. One unit is one millimeter, and y points up.
+import markup
+import ./plane { Loop, Point, point }
+
+pub table Ink | role: Str | stroke: Str | width: F64 | fill: Str | dashes: Str {
+  saw         | "saw"     | "#000000"   | 0.2        | "#fbf3e2" | "none"
+  saw_hole    | "saw"     | "#000000"   | 0.2        | "#ffffff" | "none"
+  drill       | "drill"   | "#000000"   | 0.15       | "#ffffff" | "none"
+  guide       | "guide"   | "#7d9cc0"   | 0.15       | "none"    | "3 1 0.5 1"
+  measure     | "measure" | "#17569e"   | 0.2        | "none"    | "none"
+}
+
+pub table Type | size: F64 | weight: Str | color: Str | anchor: Str {
+  heading      | 5.5       | "bold"      | "#000000"  | "start"
+  note         | 3.2       | "normal"    | "#333333"  | "start"
+  label        | 3.2       | "bold"      | "#000000"  | "middle"
+  detail       | 2.8       | "normal"    | "#333333"  | "middle"
+  measure      | 3.4       | "bold"      | "#17569e"  | "middle"
+}
+
+pub type Shape =
+  | outline(Ink, Loop)
+  | line(Ink, List<Point>)
+  | circle(Ink, center: Point, radius: F64)
+  | text(Type, at: Point, Text)
+
+// Shapes that stay together. Later ones cover earlier ones.
+pub data Figure { role: Text, shapes: List<Shape> = [] }
+
+pub data Bounds { low: Point, high: Point }
+
+pub fn Bounds.size(self) -> Point { @high - @low }
+
+fn bounds_around(points: [Point]) -> Bounds {
+  var low = points[0], high = points[0]
+  for at in points {
+    low = low.min(at)
+    high = high.max(at)
+  }
+
+  Bounds { low, high }
+}
+
+fn Shape.bounds(self) -> Bounds {
+  match self {
+    :outline(_, points) | :line(_, points) => bounds_around(points)
+    :circle(_, center, radius) =>
+      bounds_around([center - point(radius, radius), center + point(radius, radius)])
+    :text(style, at, words) => {
+      // The viewer chooses the font, so this allows for a wide one.
+      width = F64(words.char_count()) * style.size
+        * if style.weight == "bold" { 0.65 } else { 0.55 }
+      left = if style.anchor == "middle" { at.x - width / 2.0 } else { at.x }
+      bounds_around([point(left, at.y - style.size / 4.0), point(left + width, at.y + style.size)])
+    }
+  }
+}
+
+pub fn Figure.bounds(self) -> Bounds {
+  bounds_around(@shapes.map(shape => shape.bounds()).flat_map(box => [box.low, box.high]))
+}
+
+pub fn Figure.add(edit self, take shape: Shape) { @shapes.push(shape) }
+
+// Adds a line of text under all that's there, with its anchor at `x`.
+pub fn Figure.add_below(edit self, style: Type, x: F64, take words: Text) {
+  top = if @shapes.is_empty() { 0.0 } else { @bounds().low.y - 0.8 }
+  @add(:text(style, point(x, top - style.size), words))
+}
+
+// Crosshairs, for setting a punch on.
+pub fn Figure.add_center_mark(edit self, center: Point, radius: F64) {
+  for arm in [point(radius, 0.0), point(0.0, radius)] {
+    @add(:line(:drill, [center - arm, center + arm]))
+  }
+}
+
+fn number(value: F64) -> Text { value.to_fixed(3) }
+
+fn path_data(points: [Point]) -> Text {
+  var data = ""
+  for at in points {
+    data.add("{if data.is_empty() { "M" } else { "L" }}{number(at.x)} {number(-at.y)}")
+  }
+
+  data
+}
+
+fn inked(ink: Ink, shape: Html) -> Html {
+  """
+    <g class="{ink.role}" stroke="{ink.stroke}" stroke-width="{ink.width}" stroke-dasharray="{ink.dashes}" fill="{ink.fill}">{shape}</g>
+
+    """
+}
+
+fn Shape.svg(self) -> Html {
+  match self {
+    :outline(ink, points) => inked(ink, "<path d=\"{path_data(points)}Z\"/>")
+    :line(ink, points) => inked(ink, "<path d=\"{path_data(points)}\" fill=\"none\"/>")
+    :circle(ink, at, radius) =>
+      inked(ink, "<circle cx=\"{number(at.x)}\" cy=\"{number(-at.y)}\" r=\"{number(radius)}\"/>")
+    :text(style, at, words) => """
+      <text x="{number(at.x)}" y="{number(-at.y)}" font-size="{style.size}" font-weight="{style.weight}" fill="{style.color}" text-anchor="{style.anchor}">{words}</text>
+
+      """
+  }
+}
+
+// The figure, with its top left corner at `corner`, which is measured down from the top of the
+// page.
+pub fn Figure.svg(self, corner: Point) -> Html {
+  bounds = @bounds()
+  """
+    <g class="{@role}" transform="translate({number(corner.x - bounds.low.x)} {number(corner.y + bounds.high.y)})">
+    {@shapes.map(shape => shape.svg())}</g>
+
+    """
+}
+
+pub fn document(size: Point, figures: [Html]) -> Text {
+  width = number(size.x)
+  height = number(size.y)
+  page: Html = """
+    <svg xmlns="http://www.w3.org/2000/svg" width="{width}mm" height="{height}mm" viewBox="0 0 {width} {height}" font-family="Helvetica, Arial, sans-serif" stroke-linejoin="round">
+    <rect width="{width}" height="{height}" fill="#ffffff"/>
+    {figures}</svg>
+
+    """
+  page.xml()
+}

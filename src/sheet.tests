@@ -1,0 +1,70 @@
+// These tests measure the SVG itself.
+import ./form { Kind, Teeth }
+import ./measure
+import ./pair
+import ./printout { Drawn }
+import ./request { Request, Sizes }
+
+fn drawn(text: Str) -> Text { svg([pair.design(request.parse(text, Sizes {}))]) }
+
+fn expect_teeth(template: Drawn, teeth: Int, module: F64) {
+  outline = template.outlines[0].points
+  is_rack = template.role == "template rack"
+  level = if is_rack { 0.0 } else { F64(teeth) * module / 2.0 }
+  expect measure.rises(outline, at => (if is_rack { at.y } else { at.length() }) > level) == teeth
+  expect not measure.any_cross(template.outlines.flat_map(each => measure.edges(each.points)))
+}
+
+type SomeTeeth = Int where 5 <= it <= 70
+type Tenths = Int where 0 <= it <= 50
+
+test "every template is one closed path with the teeth that were asked for" (
+  teeth: SomeTeeth,
+  mate: Kind,
+  more: SomeTeeth,
+  play: Tenths,
+  blade: Tenths,
+) {
+  mate_teeth = if mate is :ring { teeth + more } else { more }
+  sizes = Sizes { play: F64(play) / 20.0, blade: F64(blade) / 10.0 }
+  accepted = pair.design(Request { teeth, mate, mate_teeth, sizes }) catch _ { return }
+  [first, second] = printout.with_role(svg([accepted]), "template") else panic("expected two")
+  expect first.role == "template gear" and second.role == "template {mate.name}"
+  expect_teeth(first, teeth, sizes.module)
+  expect_teeth(second, mate_teeth, sizes.module)
+}
+
+test "the widest blade that's accepted still has a line to follow" {
+  var wanted = request.parse(each("7:9", "6:rack3", "7:ring13", "30:ring39"), Sizes { blade: 9.0 })
+  _ = pair.design(wanted) catch :blade_too_wide(widest) {
+    wanted.sizes.blade = widest - 0.001
+    [first, second] =
+      printout.with_role(svg([pair.design(wanted)]), "template") else panic("expected two")
+    for template in [first, second] {
+      expect not measure.any_cross(measure.edges(template.outlines[0].points))
+    }
+
+    return
+  }
+
+  panic("a blade that's wider than the gaps was accepted")
+}
+
+test "templates are full size, plus half the blade" {
+  page = drawn("20:40,module=5,blade=1,axle=8")
+  width = printout.attribute(page, "width").strip_suffix("mm") else panic("expected mm")
+  height = printout.attribute(page, "height").strip_suffix("mm") else panic("expected mm")
+  expect printout.attribute(page, "viewBox") == "0 0 {width} {height}"
+  expect not page.contains("scale(")
+
+  gear = printout.with_role(page, "template")[0]
+  expect gear.outlines[0].points.map(at => at.length()).max() is some(tip)
+    and tip.is_near(55.5, 0.001)
+  expect gear.circles.any(circle => circle.role == "drill" and circle.radius == 4.0)
+}
+
+test "a ring keeps its rim once it's sawn" {
+  ring = printout.with_role(drawn("12:ring48,blade=1,rim=11"), "template ring")[0]
+  roots = ring.outlines[0].points.map(at => at.length()).max() else panic("expected points")
+  expect (ring.circles[0].radius - roots - 1.0).is_near(11.0, 0.002)
+}
