@@ -3,7 +3,7 @@ import cli
 import io
 import system
 import ./pair { Pair }
-import ./request { Allowance, Module, Request, Sizes, Thickness }
+import ./request { Allowance, Module, Request, Sizes, Spokes, Thickness }
 import ./sheet
 import ./words
 
@@ -17,12 +17,15 @@ type PairTexts = List<Text> where it.size > 0
 // for a gear on a rack. It can have its own sizes, as in 12:36,module=5,play=0.2,blade=1.
 data Options {
   pairs: PairTexts,
-  out: cli.File?,                  // save the drawing here, instead of printing it
-  module: Module = usual.module,   // tooth size: the pitch diameter for each tooth
-  play: Allowance = usual.play,    // how far one gear can move while the other is held
+  out: cli.File?,  // save the drawing here, instead of printing it
+  module: Module = usual.module,  // tooth size: the pitch diameter for each tooth
+  play: Allowance = usual.play,  // how far one gear can move while the other is held
   blade: Allowance = usual.blade,  // the width of the blade's cut, or 0 to draw the finished edge
-  axle: Thickness = usual.axle,    // the diameter of the axle holes
-  rim: Thickness = usual.rim,      // the wood to leave behind the teeth
+  axle: Thickness = usual.axle,  // the diameter of the axle holes
+  hub: Thickness = usual.hub,  // the wood to leave around the axle hole
+  rim: Thickness = usual.rim,  // the wood to leave behind the teeth
+  spokes: Spokes = usual.spokes,  // how many spokes, or 0 for solid gears
+  spoke_width: Thickness = usual.spoke_width,  // the width of each spoke
 }
 
 Options is cli.Cli {
@@ -32,7 +35,10 @@ Options is cli.Cli {
   play as "-p --play MM",
   blade as "-b --blade MM",
   axle as "--axle MM",
-  rim as "--rim MM"
+  hub as "--hub MM",
+  rim as "--rim MM",
+  spokes as "--spokes N",
+  spoke_width as "--spoke-width MM"
 }
 
 const rejected: u8 = 1
@@ -40,7 +46,16 @@ const misused: u8 = 2
 const output_lost: u8 = 3
 
 fn Options.sizes(self) -> Sizes {
-  Sizes { module: @module, play: @play, blade: @blade, axle: @axle, rim: @rim }
+  Sizes {
+    module: @module,
+    play: @play,
+    blade: @blade,
+    axle: @axle,
+    hub: @hub,
+    rim: @rim,
+    spokes: @spokes,
+    spoke_width: @spoke_width,
+  }
 }
 
 fn complain(exit_code: u8, message: Str) -> u8 {

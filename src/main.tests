@@ -15,14 +15,17 @@ test "the summary says where to drill" with scenarios {
         Drill the axle 54.00 mm from the ring's center.
         The ratio is 4 to 1, with 1.56 teeth in contact on average.
         The 12-tooth gear is shifted out 0.89 mm to avoid undercut.
+        The 12-tooth gear is solid, as it has no room for 5 spokes.
         The 48-tooth ring gear has its tips shortened by 0.24 mm.
       7:8 (module 4 mm, play 0.2 mm, blade 0.5 mm)
         Drill the axles 33.40 mm apart.
         The ratio is 1.1429 to 1, with 1.03 teeth in contact on average.
         The 7-tooth gear is shifted out 2.36 mm to avoid undercut.
         The 7-tooth gear has its tips shortened by 0.72 mm.
+        Careful: the 7-tooth gear is solid, with only 7.08 mm around its axle.
         The 8-tooth gear is shifted out 2.13 mm to avoid undercut.
         The 8-tooth gear has its tips shortened by 0.46 mm.
+        The 8-tooth gear is solid, as it has no room for 5 spokes.
         Careful: the teeth only just hand over, so saw and drill exactly.
       18:rack10 (module 4 mm, play 0.4 mm, blade 0.5 mm)
         Drill the axle 49.25 mm from the rack's back.

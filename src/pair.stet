@@ -131,3 +131,8 @@ pub fn Pair.distance(self) -> F64 {
     :rack => radius - @mate.back()
   }
 }
+
+// Both parts, or just one if they're twins.
+pub fn Pair.distinct_parts(self) -> List<Part> {
+  if @gear == @mate { [@gear] } else { [@gear, @mate] }
+}

@@ -5,13 +5,17 @@ import ./form { Kind, Teeth }
 pub type Module = F64 where 0.1 <= it <= 100.0, "has to be from 0.1 to 100"
 pub type Allowance = F64 where 0.0 <= it <= 1000.0, "has to be from 0 to 1,000"
 pub type Thickness = F64 where 0.1 <= it <= 1000.0, "has to be from 0.1 to 1,000"
+pub type Spokes = Int where 0 <= it <= 100 and it != 1, "has to be 0, or from 2 to 100"
 
 pub data Sizes {
   module: Module = 4.0,
   play: Allowance = 0.4,
   blade: Allowance = 0.3,
   axle: Thickness = 6.0,
+  hub: Thickness = 8.0,
   rim: Thickness = 8.0,
+  spokes: Spokes = 5,
+  spoke_width: Thickness = 8.0,
 }
 
 // The first of a pair is always a plain gear.
@@ -49,13 +53,21 @@ fn parse_thickness(name: Str, value: Str) -> Thickness {
   fail Mistake.bad_size(name, "a number from 0.1 to 1,000")
 }
 
+fn parse_spokes(name: Str, value: Str) -> Spokes {
+  if value.to_int() is some(number) and Spokes.of(number) is some(count) { return count }
+  fail Mistake.bad_size(name, "0, or a count from 2 to 100")
+}
+
 fn Sizes.set(edit self, name: Str, value: Str) {
   match name {
     "module" => @module = parse_module(name, value)
     "play" => @play = parse_allowance(name, value)
     "blade" => @blade = parse_allowance(name, value)
     "axle" => @axle = parse_thickness(name, value)
+    "hub" => @hub = parse_thickness(name, value)
     "rim" => @rim = parse_thickness(name, value)
+    "spokes" => @spokes = parse_spokes(name, value)
+    "spoke-width" => @spoke_width = parse_thickness(name, value)
     else => fail Mistake.unknown_size(name)
   }
 }

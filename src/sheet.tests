@@ -2,6 +2,7 @@
 import ./form { Kind, Teeth }
 import ./measure
 import ./pair
+import ./plane { point }
 import ./printout { Drawn }
 import ./request { Request, Sizes }
 
@@ -67,4 +68,61 @@ test "a ring keeps its rim once it's sawn" {
   ring = printout.with_role(drawn("12:ring48,blade=1,rim=11"), "template ring")[0]
   roots = ring.outlines[0].points.map(at => at.length()).max() else panic("expected points")
   expect (ring.circles[0].radius - roots - 1.0).is_near(11.0, 0.002)
+}
+
+// The least wood that's left once the blade has been down the middle of every line.
+data Wood { hub: F64, rim: F64, spoke: F64 }
+
+fn wood_left(gear: Drawn, blade: F64) -> Wood {
+  axle = point(0.0, 0.0)
+  cutouts = gear.outlines[1..].map(cutout => cutout.points)
+  nearest = cutouts.map(cutout => measure.distance_to(cutout, axle)).sorted()[0]
+  farthest = cutouts.flat_map(cutout => cutout.map(at => at.length())).max() else panic("no cutout")
+  roots = measure.distance_to(gear.outlines[0].points, axle)
+  between = cutouts[0].map(at => measure.distance_to(cutouts[1], at)).sorted()[0]
+  Wood {
+    hub: nearest - blade / 2.0 - gear.circles[0].radius,
+    rim: roots - farthest - blade,
+    spoke: between - blade,
+  }
+}
+
+test "cutouts leave just the chosen thickness at the hub, the rim and the spokes" {
+  page = drawn("10:50,blade=2,axle=10,hub=15,rim=9,spoke-width=7,spokes={each(2, 3, 6)}")
+  wood = wood_left(printout.with_role(page, "template")[1], 2.0)
+  expect 15.0 <= wood.hub <= 15.02
+  expect 9.0 <= wood.rim <= 9.02
+  expect wood.spoke.is_near(7.0, 0.002)
+}
+
+type SomeSpokes = Int where 2 <= it <= 12
+type Millimeters = Int where 1 <= it <= 20
+
+test "cutouts never leave less than the chosen thickness" (
+  teeth: SomeTeeth,
+  spokes: SomeSpokes,
+  blade: Tenths,
+  thicknesses: (Millimeters, Millimeters, Millimeters, Millimeters),
+) {
+  (axle, hub, rim, spoke) = thicknesses
+  page = drawn(
+    "20:{teeth + 5},module=7,blade={F64(blade) / 10.0},spokes={spokes},"
+      + "axle={axle},hub={hub},rim={rim},spoke-width={spoke}"
+  )
+  for gear in printout.with_role(page, "template") {
+    if gear.outlines.size == 1 {
+      expect page.contains("{gear.texts[0]} is solid")
+      continue
+    }
+
+    expect gear.outlines.size == 1 + spokes
+    expect not measure.any_cross(gear.outlines.flat_map(each => measure.edges(each.points)))
+    wood = wood_left(gear, F64(blade) / 10.0)
+    expect wood.hub >= F64(hub) and wood.rim >= F64(rim) and wood.spoke >= F64(spoke) - 0.002
+  }
+}
+
+test "a gear is solid if it has no room for cutouts, or none are wanted" {
+  page = drawn(each("12:14", "12:60,spokes=0", "12:60,hub=1000", "12:60,spokes=100"))
+  expect printout.with_role(page, "template").all(gear => gear.outlines.size == 1)
 }

@@ -3,6 +3,7 @@ import ./drawing { Figure }
 import ./part { Part }
 import ./plane { point }
 import ./request { Sizes }
+import ./spokes
 import ./words
 
 pub fn draw(part: Part, sizes: Sizes) -> Figure {
@@ -13,6 +14,7 @@ pub fn draw(part: Part, sizes: Sizes) -> Figure {
   match part.form.kind {
     :gear => {
       figure.add(:outline(:saw, outline))
+      for cutout in spokes.cutouts(part, sizes) { figure.add(:outline(:saw_hole, cutout)) }
       figure.add(:circle(:drill, center, sizes.axle / 2.0))
       figure.add_center_mark(center, sizes.axle / 2.0 + 1.0)
       detail = "{words.mm(2.0 * part.radius_at(part.tip))} across, {sizes.axle} mm axle"

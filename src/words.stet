@@ -1,6 +1,8 @@
 // What's said about a pair, in the summary and on the drawing.
 import ./pair { Pair, Rejection }
 import ./part { Part }
+import ./request { Sizes }
+import ./spokes
 
 // Below this contact ratio, a small slip of the saw is enough to make a tooth let go early.
 const comfortable_contact = 1.1
@@ -41,10 +43,20 @@ pub fn motion(pair: Pair) -> Text {
   "{gearing}, with {rounded_down(pair.contact)} teeth in contact on average."
 }
 
+fn remark_on_body(gear: Part, chosen: Sizes) -> Text? {
+  around_axle = gear.radius_at(gear.root()) - chosen.axle / 2.0
+  if around_axle < chosen.hub {
+    return "Careful: the {part_name(gear)} is solid, with only {mm(around_axle)} around its axle."
+  }
+
+  if chosen.spokes == 0 or not spokes.cutouts(gear, chosen).is_empty() { return none }
+  "The {part_name(gear)} is solid, as it has no room for {chosen.spokes} spokes."
+}
+
 // What was changed from the standard shape, and what to be careful of.
 pub fn remarks(pair: Pair) -> List<Text> {
   var lines = List<Text>()
-  for part in [pair.gear, pair.mate] {
+  for part in pair.distinct_parts() {
     if part.form.shift > 0.0 {
       lines.push("The {part_name(part)} is shifted out {mm(part.form.shift)} to avoid undercut.")
     }
@@ -54,13 +66,16 @@ pub fn remarks(pair: Pair) -> List<Text> {
         "The {part_name(part)} has its tips shortened by {mm(part.form.full_height() - part.tip)}."
       )
     }
+
+    if part.form.kind is :gear and remark_on_body(part, pair.request.sizes) is some(remark) {
+      lines.push(remark)
+    }
   }
 
   if pair.contact < comfortable_contact {
     lines.push("Careful: the teeth only just hand over, so saw and drill exactly.")
   }
 
-  lines.dedup()
   lines
 }
 

@@ -1,0 +1,63 @@
+// The cutouts between a gear's spokes.
+import math { pi, tau }
+import ./part { Part }
+import ./plane { Loop, point, polar }
+import ./request { Sizes }
+
+// Covers the straight pieces that stand in for arcs, and the rounding of the SVG's numbers.
+const spare = 0.01
+
+// The ring of wood that cutouts may come from, as distances from the axle's center.
+data Band { inner: F64, outer: F64 }
+
+fn band(root_radius: F64, sizes: Sizes) -> Band {
+  require 0.0 <= root_radius <= 1e6
+
+  // The chosen thickness is left around the axle hole and under the roots, and hardly any more.
+  claim sizes.hub + 0.005 <= result.inner - sizes.axle / 2.0 <= sizes.hub + 0.02
+  claim sizes.rim + 0.005 <= root_radius - result.outer <= sizes.rim + 0.02
+
+  Band { inner: sizes.axle / 2.0 + sizes.hub + spare, outer: root_radius - sizes.rim - spare }
+}
+
+// The saw line for the cutout that's centered on the y axis, or none if there's no room for one.
+//
+// A cutout is all that a coin can cover as it slides about between the hub, the rim and two spokes,
+// so its corners are round. This works out where the coin's center can go, and grows that shape.
+fn cutout(band: Band, sizes: Sizes) -> Loop? {
+  coin = max(3.0, sizes.blade)
+  inner = band.inner + coin
+  outer = band.outer - coin
+  from_spoke = sizes.spoke_width / 2.0 + coin
+  half_angle = pi / F64(sizes.spokes)
+  spokes_meet = from_spoke / half_angle.sin()
+  if outer <= max(inner, spokes_meet) { return none }
+
+  growth = coin - sizes.blade / 2.0
+  axle = point(0.0, 0.0)
+  up = pi / 2.0
+  spoke = up + half_angle
+  at_rim = spoke - (from_spoke / outer).asin()
+  var half = plane.arc(axle, outer + growth, up, at_rim)
+  plane.continue_with(edit half, plane.arc(polar(outer, at_rim), growth, at_rim, spoke + up))
+  if spokes_meet < inner {
+    at_hub = spoke - (from_spoke / inner).asin()
+    plane.continue_with(edit half, plane.arc(polar(inner, at_hub), growth, spoke + up, at_hub + pi))
+    plane.continue_with(edit half, plane.arc(axle, inner - growth, at_hub, up))
+  } else {
+    plane.continue_with(edit half, plane.arc(polar(spokes_meet, up), growth, spoke + up, up + pi))
+  }
+
+  var whole = plane.mirrored(half)
+  _ = whole.pop()
+  whole
+}
+
+// The saw lines for a part's cutouts. It has none unless it's a plain gear with room for them.
+pub fn cutouts(part: Part, sizes: Sizes) -> List<Loop> {
+  if part.form.kind is not :gear or sizes.spokes == 0 { return [] }
+  first = cutout(band(part.radius_at(part.root()), sizes), sizes) else return []
+  List.filled_by(sizes.spokes, number => {
+    first.map(at => plane.turned(at, tau * F64(number) / F64(sizes.spokes)))
+  })
+}
