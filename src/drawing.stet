@@ -2,20 +2,25 @@
 import markup
 import ./plane { Loop, Point, point }
 
-pub table Ink | role: Str | stroke: Str | width: F64 | fill: Str | dashes: Str {
-  saw         | "saw"     | "#000000"   | 0.2        | "#fbf3e2" | "none"
-  saw_hole    | "saw"     | "#000000"   | 0.2        | "#ffffff" | "none"
-  drill       | "drill"   | "#000000"   | 0.15       | "#ffffff" | "none"
-  guide       | "guide"   | "#7d9cc0"   | 0.15       | "none"    | "3 1 0.5 1"
-  measure     | "measure" | "#17569e"   | 0.2        | "none"    | "none"
+pub table Ink | role: Str  | stroke: Str | width: F64 | fill: Str | dashes: Str {
+  saw         | "saw"      | "#000000"   | 0.2        | "#fbf3e2" | "none"
+  saw_hole    | "saw"      | "#000000"   | 0.2        | "#ffffff" | "none"
+  light_wood  | "finished" | "#5b3d1a"   | 0.2        | "#f0d5a0" | "none"
+  dark_wood   | "finished" | "#5b3d1a"   | 0.2        | "#d3a56c" | "none"
+  opening     | "finished" | "#5b3d1a"   | 0.2        | "#ffffff" | "none"
+  drill       | "drill"    | "#000000"   | 0.15       | "#ffffff" | "none"
+  guide       | "guide"    | "#7d9cc0"   | 0.15       | "none"    | "3 1 0.5 1"
+  measure     | "measure"  | "#17569e"   | 0.2        | "none"    | "none"
+  extension   | "measure"  | "#17569e"   | 0.1        | "none"    | "none"
 }
 
-pub table Type | size: F64 | weight: Str | color: Str | anchor: Str {
-  heading      | 5.5       | "bold"      | "#000000"  | "start"
-  note         | 3.2       | "normal"    | "#333333"  | "start"
-  label        | 3.2       | "bold"      | "#000000"  | "middle"
-  detail       | 2.8       | "normal"    | "#333333"  | "middle"
-  measure      | 3.4       | "bold"      | "#17569e"  | "middle"
+pub table Type   | size: F64 | weight: Str | color: Str | anchor: Str {
+  heading        | 5.5       | "bold"      | "#000000"  | "start"
+  note           | 3.2       | "normal"    | "#333333"  | "start"
+  label          | 3.2       | "bold"      | "#000000"  | "middle"
+  detail         | 2.8       | "normal"    | "#333333"  | "middle"
+  measure        | 3.4       | "bold"      | "#17569e"  | "middle"
+  measure_beside | 3.4       | "bold"      | "#17569e"  | "start"
 }
 
 pub type Shape =
@@ -73,6 +78,29 @@ pub fn Figure.add_center_mark(edit self, center: Point, radius: F64) {
   for arm in [point(radius, 0.0), point(0.0, radius)] {
     @add(:line(:drill, [center - arm, center + arm]))
   }
+}
+
+fn Figure.add_arrows(edit self, from: Point, to: Point) {
+  @add(:line(:measure, [from, to]))
+  inward = (to - from).normalize_or_zero() * 2.2
+  for (end, back) in [(from, inward), (to, -inward)] {
+    barb = back.perpendicular() * 0.3
+    @add(:line(:measure, [end + back + barb, end, end + back - barb]))
+  }
+}
+
+// Dimensions the horizontal distance between two points, along a line at height `y`.
+pub fn Figure.add_width(edit self, from: Point, to: Point, y: F64, take words: Text) {
+  for end in [from, to] { @add(:line(:extension, [end, point(end.x, y)])) }
+  @add_arrows(point(from.x, y), point(to.x, y))
+  @add(:text(:measure, point((from.x + to.x) / 2.0, y + 1.4), words))
+}
+
+// Dimensions the vertical distance between two points, along a line to their right at `x`.
+pub fn Figure.add_height(edit self, from: Point, to: Point, x: F64, take words: Text) {
+  for end in [from, to] { @add(:line(:extension, [end, point(x, end.y)])) }
+  @add_arrows(point(x, from.y), point(x, to.y))
+  @add(:text(:measure_beside, point(x + 1.4, (from.y + to.y) / 2.0 - 1.2), words))
 }
 
 fn number(value: F64) -> Text { value.to_fixed(3) }

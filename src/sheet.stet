@@ -1,6 +1,7 @@
 // The whole drawing, with a section for each pair.
 import ./drawing { Figure }
 import ./layout
+import ./meshed
 import ./pair { Pair }
 import ./plane { point }
 import ./template
@@ -36,6 +37,7 @@ pub fn svg(pairs: [Pair]) -> Text {
     sizes = pair.request.sizes
     rows.push([heading(pair)])
     rows.push([template.draw(pair.gear, sizes), template.draw(pair.mate, sizes)])
+    rows.push([meshed.draw(pair)])
   }
 
   layout.svg(rows)

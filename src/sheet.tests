@@ -126,3 +126,28 @@ test "a gear is solid if it has no room for cutouts, or none are wanted" {
   page = drawn(each("12:14", "12:60,spokes=0", "12:60,hub=1000", "12:60,spokes=100"))
   expect printout.with_role(page, "template").all(gear => gear.outlines.size == 1)
 }
+
+test "the meshed view shows teeth in gaps, at the distance that it gives" {
+  kind = each(Kind.all)
+  view = printout.with_role(drawn("{each(9, 20)}:{kind.name}{each(36, 37)},spokes=0"), "meshed")[0]
+  [mate, gear] = view.outlines.map(each => each.points) else panic("expected two outlines")
+  expect not measure.any_cross(measure.edges(mate) + measure.edges(gear))
+
+  // With 0.4 mm of play, there's a little under 0.2 mm on each side of a tooth.
+  expect gear.map(at => measure.distance_within(mate, at, 1.0)).min() is some(gap)
+    and 0.17 < gap < 0.2
+
+  axle = view.circles.last_where(circle => circle.role == "drill") else panic("expected an axle")
+  distance = match kind {
+    :gear | :ring => point(view.circles[0].x - axle.x, view.circles[0].y - axle.y).length()
+    :rack => axle.y - mate.map(at => at.y).sorted()[0]
+  }
+
+  expect view.texts[0].strip_suffix(" mm")?.to_float() is some(given)
+    and given.is_near(distance, 0.006)
+}
+
+test "the meshed view gives the room that a pair needs" {
+  expect printout.with_role(drawn("21:41"), "meshed")[0].texts[1] == "256.00 mm"
+  expect printout.with_role(drawn("21:rack10"), "meshed")[0].texts[1] == "125.66 mm"
+}

@@ -24,7 +24,7 @@ fn band(root_radius: F64, sizes: Sizes) -> Band {
 //
 // A cutout is all that a coin can cover as it slides about between the hub, the rim and two spokes,
 // so its corners are round. This works out where the coin's center can go, and grows that shape.
-fn cutout(band: Band, sizes: Sizes) -> Loop? {
+fn cutout(band: Band, sizes: Sizes, blade: F64) -> Loop? {
   coin = max(3.0, sizes.blade)
   inner = band.inner + coin
   outer = band.outer - coin
@@ -33,7 +33,7 @@ fn cutout(band: Band, sizes: Sizes) -> Loop? {
   spokes_meet = from_spoke / half_angle.sin()
   if outer <= max(inner, spokes_meet) { return none }
 
-  growth = coin - sizes.blade / 2.0
+  growth = coin - blade / 2.0
   axle = point(0.0, 0.0)
   up = pi / 2.0
   spoke = up + half_angle
@@ -53,10 +53,11 @@ fn cutout(band: Band, sizes: Sizes) -> Loop? {
   whole
 }
 
-// The saw lines for a part's cutouts. It has none unless it's a plain gear with room for them.
-pub fn cutouts(part: Part, sizes: Sizes) -> List<Loop> {
+// The saw lines for a part's cutouts, or with a blade of 0 their finished edges. It has none unless
+// it's a plain gear with room for them.
+pub fn cutouts(part: Part, sizes: Sizes, blade: F64) -> List<Loop> {
   if part.form.kind is not :gear or sizes.spokes == 0 { return [] }
-  first = cutout(band(part.radius_at(part.root()), sizes), sizes) else return []
+  first = cutout(band(part.radius_at(part.root()), sizes), sizes, blade) else return []
   List.filled_by(sizes.spokes, number => {
     first.map(at => plane.turned(at, tau * F64(number) / F64(sizes.spokes)))
   })

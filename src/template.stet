@@ -14,7 +14,10 @@ pub fn draw(part: Part, sizes: Sizes) -> Figure {
   match part.form.kind {
     :gear => {
       figure.add(:outline(:saw, outline))
-      for cutout in spokes.cutouts(part, sizes) { figure.add(:outline(:saw_hole, cutout)) }
+      for cutout in spokes.cutouts(part, sizes, sizes.blade) {
+        figure.add(:outline(:saw_hole, cutout))
+      }
+
       figure.add(:circle(:drill, center, sizes.axle / 2.0))
       figure.add_center_mark(center, sizes.axle / 2.0 + 1.0)
       detail = "{words.mm(2.0 * part.radius_at(part.tip))} across, {sizes.axle} mm axle"

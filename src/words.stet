@@ -49,7 +49,7 @@ fn remark_on_body(gear: Part, chosen: Sizes) -> Text? {
     return "Careful: the {part_name(gear)} is solid, with only {mm(around_axle)} around its axle."
   }
 
-  if chosen.spokes == 0 or not spokes.cutouts(gear, chosen).is_empty() { return none }
+  if chosen.spokes == 0 or not spokes.cutouts(gear, chosen, chosen.blade).is_empty() { return none }
   "The {part_name(gear)} is solid, as it has no room for {chosen.spokes} spokes."
 }
 
