@@ -12,6 +12,8 @@ pub table Ink | role: Str  | stroke: Str | width: F64 | fill: Str | dashes: Str 
   guide       | "guide"    | "#7d9cc0"   | 0.15       | "none"    | "3 1 0.5 1"
   measure     | "measure"  | "#17569e"   | 0.2        | "none"    | "none"
   extension   | "measure"  | "#17569e"   | 0.1        | "none"    | "none"
+  undercut    | "undercut" | "#d7191c"   | 0.7        | "#d7191c" | "none"
+  tip_path    | "guide"    | "#d7191c"   | 0.2        | "none"    | "1.2 0.8"
 }
 
 pub table Type   | size: F64 | weight: Str | color: Str | anchor: Str {
@@ -89,11 +91,19 @@ fn Figure.add_arrows(edit self, from: Point, to: Point) {
   }
 }
 
-// Dimensions the horizontal distance between two points, along a line at height `y`.
-pub fn Figure.add_width(edit self, from: Point, to: Point, y: F64, take words: Text) {
+// Dimensions the horizontal distance between two points, along a line at height `y`. The words
+// stand `lift` above that line.
+pub fn Figure.add_width(
+  edit self,
+  from: Point,
+  to: Point,
+  y: F64,
+  take words: Text,
+  lift: F64 = 1.4,
+) {
   for end in [from, to] { @add(:line(:extension, [end, point(end.x, y)])) }
   @add_arrows(point(from.x, y), point(to.x, y))
-  @add(:text(:measure, point((from.x + to.x) / 2.0, y + 1.4), words))
+  @add(:text(:measure, point((from.x + to.x) / 2.0, y + lift), words))
 }
 
 // Dimensions the vertical distance between two points, along a line to their right at `x`.

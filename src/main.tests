@@ -35,6 +35,12 @@ test "the summary says where to drill" with scenarios {
   })
 }
 
+test "a rack under a shifted gear isn't said to be shortened" with scenarios {
+  with_tool(() => {
+    expect not run_command("{each(11..18)}:rack8").stderr.contains("shortened")
+  })
+}
+
 test "every pair that won't run is rejected, with its reason" with scenarios {
   with_tool(() => {
     result = run_command("6:6 20:40 30:ring33 20:40,blade=5 20:40,play=9 8:20,axle=30")

@@ -5,6 +5,7 @@ import ./meshed
 import ./pair { Pair }
 import ./plane { point }
 import ./template
+import ./undercut
 import ./words
 
 // A printer that shrinks the page to fit spoils the gears, and this gives it away.
@@ -31,12 +32,20 @@ fn heading(pair: Pair) -> Figure {
   figure
 }
 
+// Each part's template, followed by its close-up if it has one. Twins share a close-up.
+fn templates(pair: Pair) -> List<Figure> {
+  var row: List<Figure> = [template.draw(pair.gear, pair.request.sizes)]
+  if undercut.draw(pair.gear) is some(close_up) { row.push(close_up) }
+  row.push(template.draw(pair.mate, pair.request.sizes))
+  if pair.mate != pair.gear and undercut.draw(pair.mate) is some(close_up) { row.push(close_up) }
+  row
+}
+
 pub fn svg(pairs: [Pair]) -> Text {
   var rows: List<List<Figure>> = [[ruler()]]
   for pair in pairs {
-    sizes = pair.request.sizes
     rows.push([heading(pair)])
-    rows.push([template.draw(pair.gear, sizes), template.draw(pair.mate, sizes)])
+    rows.push(templates(pair))
     rows.push([meshed.draw(pair)])
   }
 

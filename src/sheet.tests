@@ -151,3 +151,13 @@ test "the meshed view gives the room that a pair needs" {
   expect printout.with_role(drawn("21:41"), "meshed")[0].texts[1] == "256.00 mm"
   expect printout.with_role(drawn("21:rack10"), "meshed")[0].texts[1] == "125.66 mm"
 }
+
+test "each small gear has a close-up, with both flanks of the unshifted tooth in red" {
+  (text, small_gears) = each(("18:40", 0), ("17:rack9", 1), ("40:9", 1), ("9:9", 1), ("9:12", 2))
+  close_ups = printout.with_role(drawn(text), "undercut")
+  expect close_ups.size == small_gears
+  for close_up in close_ups {
+    expect close_up.outlines.map(each => each.role).join(" ")
+      == "finished undercut undercut finished"
+  }
+}

@@ -61,10 +61,10 @@ pub fn remarks(pair: Pair) -> List<Text> {
       lines.push("The {part_name(part)} is shifted out {mm(part.form.shift)} to avoid undercut.")
     }
 
-    if part.tip < part.form.full_height() {
-      lines.push(
-        "The {part_name(part)} has its tips shortened by {mm(part.form.full_height() - part.tip)}."
-      )
+    // Less than this would print as 0.00.
+    shortening = part.form.full_height() - part.tip
+    if shortening >= 0.005 {
+      lines.push("The {part_name(part)} has its tips shortened by {mm(shortening)}.")
     }
 
     if part.form.kind is :gear and remark_on_body(part, pair.request.sizes) is some(remark) {
