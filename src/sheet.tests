@@ -161,3 +161,37 @@ test "each small gear has a close-up, with both flanks of the unshifted tooth in
       == "finished undercut undercut finished"
   }
 }
+
+fn expect_drawn_or_rejected(wanted: Request) {
+  accepted = pair.design(wanted) catch _ { return }
+  page = svg([accepted])
+  expect not page.lower_ascii().contains("nan") and not page.contains("inf")
+  expect printout.with_role(page, "template").size == 2
+}
+
+test "any sizes in range are drawn or rejected" (
+  teeth: SomeTeeth,
+  mate: Kind,
+  mate_teeth: SomeTeeth,
+  sizes: Sizes,
+) {
+  expect_drawn_or_rejected(Request { teeth, mate, mate_teeth, sizes })
+}
+
+test "the ends of the ranges are drawn or rejected" {
+  module = each(0.1, 100.0)
+  thickness = each(0.1, 1000.0)
+  sizes = Sizes {
+    module,
+    play: module * each(0.0, 1.0),
+    blade: module * each(0.0, 0.4),
+    axle: 0.1,
+    hub: thickness,
+    rim: thickness,
+    spokes: each(2, 100),
+    spoke_width: thickness,
+  }
+
+  (teeth, mate_teeth) = each((3, 3), (5, 40), (17, 26), (40, 3))
+  expect_drawn_or_rejected(Request { teeth, mate: each(Kind.all), mate_teeth, sizes })
+}
