@@ -71,6 +71,15 @@ test "the drawing is printed, or saved by --out" with scenarios {
   })
 }
 
+test "an option means the same as a pair's own size" with scenarios {
+  with_tool(() => {
+    options = "-m 5 -p 0.2 -b 1 --axle 7 --hub 12 --rim 9 --spokes 4 --spoke-width 11"
+    own = "module=5,play=0.2,blade=1,axle=7,hub=12,rim=9,spokes=4,spoke-width=11"
+    result = run_command("12:30 {options}")
+    expect result.exit_code == 0 and result == run_command("12:30,{own}")
+  })
+}
+
 test "a wrong command line exits with 2" with scenarios {
   with_tool(() => {
     expect run_command("12:36 12:2") == CommandResult {
