@@ -12,3 +12,18 @@
 4. If I drill the axles as far apart as the drawing says, the gears turn without jamming, and have the play that I asked for.
 5. A small gear's roots are never undercut.
 6. Templates are full size, and sawing down the middle of the line leaves the right shape.
+
+## Other rules that a user would notice
+- The pressure angle is always 20°.
+- A gear under 18 teeth is shifted by the least that would clear a rack, whatever its real mate is.
+- Shifted gears sit farther apart than standard ones. A ring or a rack gives way by its gear's shift instead.
+- Each part of a pair is thinned by half of the play.
+- A tip is shortened if it would be under a quarter of a module wide, or would dig into its mate below the involute.
+- The bottom of each gap is one round curve, which starts where the mate's tips stop. So each part is cut for its own mate, and the same tooth count may differ a little between pairs.
+- A contact ratio under 1.1 is accepted with a warning.
+- A gear with no room for cutouts is drawn solid, and the drawing says so. It warns if even the solid gear has less than the hub's thickness around its axle.
+- Cutouts have round corners, with a radius of 3 mm or the blade's width, whichever is more.
+- Axle holes are drilled, so they're drawn at their true size, with no allowance for the blade.
+- A rack starts and ends in the middle of a gap, so two can be butted together. Its axle distance is measured from its back edge.
+- The first of a pair is always a plain gear.
+- Tooth counts go from 3 to 10,000, modules from 0.1 to 100 mm, spokes up to 100, and other lengths up to 1,000 mm. The axle, hub, rim and spoke width are at least 0.1 mm.
