@@ -1,15 +1,28 @@
 // Reads shapes back out of the SVG, so that tests can measure what the user gets.
-import ./plane { Loop, point }
+import ./pair
+import ./plane { Loop, Point, point }
+import ./request { Sizes }
+import ./sheet
 
 pub data Circle { role: Text, x: F64, y: F64, radius: F64 }
 pub data Outline { role: Text, points: Loop }
+pub data Line { role: Text, points: List<Point> }
 
+// A figure. Its shapes are measured from its `origin` on the page, and y points up in both.
 pub data Drawn {
   role: Text,
+  origin: Point,
   outlines: List<Outline> = [],
+  lines: List<Line> = [],
   circles: List<Circle> = [],
   texts: List<Text> = [],
+  text_corners: List<Point> = [],
 }
+
+// The drawing for one pair, which is written as on the command line.
+pub fn drawn(text: Str) -> Text { sheet.svg([pair.design(request.parse(text, Sizes {}))]) }
+
+pub fn Circle.center(self) -> Point { point(@x, @y) }
 
 pub fn attribute(tag: Str, name: Str) -> Text {
   (_, some(rest)) = tag.cut_text(" {name}=\"") else panic("no {name} in {tag}")
@@ -18,37 +31,65 @@ pub fn attribute(tag: Str, name: Str) -> Text {
 
 fn number(text: Str) -> F64 { text.to_float() else panic("not a number: {text}") }
 
-// Panics unless the path is one stroke of the pen, from a single M to a Z.
-fn closed_path(data: Str) -> Loop {
-  inside = data.strip_prefix("M")?.strip_suffix("Z") else panic("the path isn't closed")
-  inside.split('L').map(place => {
-    (x, some(y)) = place.cut(' ') else panic("not a point: {place}")
-    point(number(x), -number(y))
-  })
+// The numbers among a text's words.
+pub fn numbers_in(text: Str) -> List<F64> { text.words().filter_map(word => word.to_float()) }
+
+fn place(text: Str) -> Point {
+  (x, some(y)) = text.cut(' ') else panic("not a point: {text}")
+  point(number(x), -number(y))
+}
+
+// Panics unless the path is one stroke of the pen, from a single M.
+fn stroke(data: Str) -> List<Point> {
+  (data.strip_prefix("M") else panic("the path has no start")).split('L').map(text => place(text))
+}
+
+// Panics if a figure is scaled or turned.
+fn translation(transform: Str) -> Point {
+  place(transform.strip_prefix("translate(")?.strip_suffix(")") else panic("{transform}"))
+}
+
+// Helvetica's letters are about half as wide as its size.
+fn text_corners(tag: Str, words: Str) -> List<Point> {
+  size = number(attribute(tag, "font-size"))
+  width = F64(words.size) * size / 2.0
+  at = point(number(attribute(tag, "x")), -number(attribute(tag, "y")))
+  left = if attribute(tag, "text-anchor") == "middle" { -width / 2.0 } else { 0.0 }
+  [at + point(left, -0.2 * size), at + point(left + width, 0.75 * size)]
+}
+
+fn Drawn.add(edit self, tag: Str) {
+  if tag.starts_with("<text") {
+    words = (tag.trim_suffix("</text>").cut_last('>').1 else "").replace("&#39;", "'")
+    @text_corners.extend(text_corners(tag, words))
+    @texts.push(words)
+    return
+  }
+
+  role = attribute(tag, "class")
+  if tag.contains("<circle") {
+    @circles.push(Circle {
+      role,
+      x: number(attribute(tag, "cx")),
+      y: -number(attribute(tag, "cy")),
+      radius: number(attribute(tag, "r")),
+    })
+  } else if attribute(tag, "d").strip_suffix("Z") is some(closed) {
+    @outlines.push(Outline { role, points: stroke(closed) })
+  } else {
+    if role == "saw" or role == "finished" { panic("an outline isn't closed") }
+    @lines.push(Line { role, points: stroke(attribute(tag, "d")) })
+  }
 }
 
 pub fn figures(svg: Str) -> List<Drawn> {
   var found = List<Drawn>()
   for line in svg.lines() {
     if line.contains(" transform=") {
-      found.push(Drawn { role: attribute(line, "class") })
-      continue
-    }
-
-    if found.is_empty() { continue }
-    edit figure = found[found.size - 1]
-    if line.starts_with("<text") {
-      figure.texts.push(line.trim_suffix("</text>").cut_last('>').1 else "")
-    } else if line.contains("<circle") {
-      figure.circles.push(Circle {
-        role: attribute(line, "class"),
-        x: number(attribute(line, "cx")),
-        y: -number(attribute(line, "cy")),
-        radius: number(attribute(line, "r")),
-      })
-    } else if line.contains("<path") and not line.contains("fill=\"none\"/>") {
-      points = closed_path(attribute(line, "d"))
-      figure.outlines.push(Outline { role: attribute(line, "class"), points })
+      origin = translation(attribute(line, "transform"))
+      found.push(Drawn { role: attribute(line, "class"), origin })
+    } else if not found.is_empty() and not line.starts_with("</") {
+      found[found.size - 1].add(line)
     }
   }
 
@@ -57,4 +98,20 @@ pub fn figures(svg: Str) -> List<Drawn> {
 
 pub fn with_role(svg: Str, role: Str) -> List<Drawn> {
   figures(svg).filter(figure => figure.role.starts_with(role))
+}
+
+// The bottom left and top right corners of all that a figure puts on the page.
+pub fn Drawn.extent(self) -> (Point, Point) {
+  points = @outlines.flat_map(outline => outline.points)
+    + @lines.flat_map(line => line.points)
+    + @circles.map(circle => circle.center() - point(circle.radius, circle.radius))
+    + @circles.map(circle => circle.center() + point(circle.radius, circle.radius))
+    + @text_corners
+  var low = points[0], high = points[0]
+  for at in points {
+    low = low.min(at)
+    high = high.max(at)
+  }
+
+  (@origin + low, @origin + high)
 }

@@ -3,10 +3,39 @@ import ./form { Kind, Teeth }
 import ./measure
 import ./pair
 import ./plane { point }
-import ./printout { Drawn }
+import ./printout { Drawn, drawn }
 import ./request { Request, Sizes }
 
-fn drawn(text: Str) -> Text { svg([pair.design(request.parse(text, Sizes {}))]) }
+test "the ruler is as long as its caption says, with a tick every 10 mm" {
+  [ruler] = printout.with_role(drawn("12:36"), "ruler") else panic("expected one ruler")
+  expect ruler.texts == ["Print at 100%, and check that this ruler is 100 mm long."]
+  [start, end] = ruler.lines[0].points else panic("expected a straight line")
+  expect end - start == point(100.0, 0.0)
+
+  ticks = ruler.lines[1..]
+  expect ticks.size == 11
+  for number, tick in ticks {
+    [foot, top] = tick.points else panic("expected a straight line")
+    expect foot == start + point(F64(number) * 10.0, 0.0) and top.x == foot.x and top.y > foot.y
+  }
+}
+
+test "figures are on the page in reading order, and none covers another" {
+  texts = each("12:36", "40:9 10:ring40 14:rack12", "7:rack60,module=1,axle=2 9:12,module=20")
+  page = svg(texts.words().map(text => pair.design(request.parse(text, Sizes {}))))
+  [_, _, width, height] =
+    printout.numbers_in(printout.attribute(page, "viewBox")) else panic("expected a box")
+  extents = printout.figures(page).map(figure => figure.extent())
+
+  // A printer can't reach the edge of the paper, and templates are cut apart with scissors.
+  room = 5.0
+  for at, (low, high) in extents {
+    expect room <= low.x and high.x <= width - room and room - height <= low.y and high.y <= -room
+    for (later_low, later_high) in extents[at + 1..] {
+      expect later_low.x >= high.x + room or later_high.y <= low.y - room
+    }
+  }
+}
 
 fn expect_teeth(template: Drawn, teeth: Int, module: F64) {
   outline = template.outlines[0].points
