@@ -5,11 +5,10 @@ pub fn edges(path: [Point]) -> List<(Point, Point)> {
   List.filled_by(path.size, at => (path[at], path[(at + 1) % path.size]))
 }
 
-pub fn distance_to_edge(at: Point, from: Point, to: Point) -> F64 {
+pub fn nearest_on_edge(at: Point, from: Point, to: Point) -> Point {
   along = to - from
-  if along.length_squared() == 0.0 { return (at - from).length() }
-  share = ((at - from).dot(along) / along.length_squared()).clamp(0.0, 1.0)
-  (at - from.mix(to, share)).length()
+  if along.length_squared() == 0.0 { return from }
+  from.mix(to, ((at - from).dot(along) / along.length_squared()).clamp(0.0, 1.0))
 }
 
 // The distance from a point to a path, or `limit` if that's less.
@@ -17,7 +16,7 @@ pub fn distance_within(path: [Point], at: Point, limit: F64) -> F64 {
   var nearest = limit, from = path[path.size - 1]
   for to in path {
     if min(from.x, to.x) - nearest <= at.x <= max(from.x, to.x) + nearest {
-      nearest = min(nearest, distance_to_edge(at, from, to))
+      nearest = min(nearest, (at - nearest_on_edge(at, from, to)).length())
     }
 
     from = to
@@ -63,4 +62,10 @@ pub fn any_cross(edges: [(Point, Point)]) -> Bool {
 // How many times a path rises through a level, which is how many teeth it has.
 pub fn rises(path: [Point], is_above: fn(Point) -> Bool) -> Int {
   edges(path).count(((from, to)) => not is_above(from) and is_above(to))
+}
+
+// The least and the most that a function gives for the points of a path.
+pub fn range(path: [Point], of: fn(Point) -> F64) -> (F64, F64) {
+  values = path.map(of)
+  (values.min() else panic("a path has points"), values.max() else panic("a path has points"))
 }

@@ -1,0 +1,83 @@
+// These tests saw the printed templates out, and measure the wood.
+import math { pi }
+import ./measure
+import ./pair
+import ./plane { Point }
+import ./printout { drawn, numbers_in }
+import ./request
+import ./workshop { slop }
+
+// Labels are rounded to a hundredth of a millimeter.
+const label_slop = 0.005 + slop
+
+fn expect_same_path(one: [Point], other: [Point]) {
+  for at in one { expect measure.distance_within(other, at, 0.1) <= slop }
+  for at in other { expect measure.distance_within(one, at, 0.1) <= slop }
+}
+
+test "sawing down the middle of the line leaves the finished shape, all the way around" {
+  text = "{each("7:12", "9:ring20", "14:rack4")},blade={each(0.0, 0.3, 1.5)}"
+  designed = pair.design(request.parse(text, Sizes {}))
+  (gear, mate) = workshop.pieces(drawn(text), designed.request.sizes.blade)
+  expect_same_path(gear.edge, designed.gear.outline(0.0))
+
+  corner = if mate.kind is :rack { point(-2.0 * pi, designed.mate.back()) } else { point(0.0, 0.0) }
+  expect_same_path(mate.edge, designed.mate.outline(0.0).map(at => at - corner))
+}
+
+test "a gear's label gives its teeth, its size across the tips and its axle hole" {
+  page = drawn("{each(8, 21)}:30,blade=1,axle=7.5")
+  (first, second) = workshop.pieces(page, 1.0)
+  for at, template in printout.with_role(page, "template") {
+    gear = if at == 0 { first } else { second }
+    teeth = measure.rises(gear.edge, each => each.length() > gear.tips() - 1.0)
+    expect template.texts[0] == "{teeth}-tooth gear"
+
+    [across, axle] = numbers_in(template.texts[1]) else panic("expected two numbers")
+    expect template.texts[1] == "{across.to_fixed(2)} mm across, 7.5 mm axle"
+    expect across.is_near(2.0 * gear.tips(), label_slop)
+    expect axle == 2.0 * template.circles[0].radius
+  }
+}
+
+test "a sawn ring has its rim, and is as large as its label says" {
+  blade = each(0.0, 1.0)
+  page = drawn("12:ring48,rim=11,blade={blade}")
+  (_, ring) = workshop.pieces(page, blade)
+  expect (ring.outside - ring.roots()).is_near(11.0, slop)
+
+  texts = printout.with_role(page, "template ring")[0].texts
+  expect texts[0] == "48-tooth ring gear" and texts[1].ends_with(" mm across")
+  expect numbers_in(texts[1])[0].is_near(2.0 * ring.outside, label_slop)
+}
+
+test "a sawn rack has its rim, and is as large as its label says" {
+  blade = each(0.0, 0.3, 2.0)
+  rim = each(0.5, 11.0)
+  page = drawn("{each(9, 20)}:rack7,rim={rim},blade={blade}")
+  (_, rack) = workshop.pieces(page, blade)
+  expect rack.roots().is_near(rim, slop)
+
+  texts = printout.with_role(page, "template rack")[0].texts
+  expect texts[0] == "7-tooth rack"
+  [length, height] = numbers_in(texts[1]) else panic("expected two numbers")
+  expect length.is_near(measure.range(rack.edge, at => at.x).1, label_slop)
+  expect height.is_near(rack.tips(), label_slop)
+}
+
+test "two sawn racks butt together with no break in their teeth" {
+  blade = each(0.0, 2.0)
+  (_, short) = workshop.pieces(drawn("20:rack3,blade={blade}"), blade)
+  (_, long) = workshop.pieces(drawn("20:rack6,blade={blade}"), blade)
+  length = measure.range(short.edge, at => at.x).1
+  butted = short.edge + short.edge.map(at => at + point(length, 0.0))
+  for at in butted { expect measure.distance_to(long.edge, at) <= slop }
+}
+
+test "the heading says which side of the line to saw on" {
+  (blade, advice) =
+    each(("0", "Saw beside the line, in the waste."), ("0.3", "Saw down the middle of the line."))
+  heading = printout.with_role(drawn("20:rack5,blade={blade}"), "heading")[0]
+  expect heading.texts[0] == "20-tooth gear and 5-tooth rack"
+  expect heading.texts[1] == "Sizes: module 4 mm, play 0.4 mm, blade {blade} mm. {advice}"
+}
