@@ -1,31 +1,59 @@
-// Puts finished outlines on their axles and turns them, as a builder would. It uses only the
-// outlines, the tooth counts and the distance that the drawing gives.
+// Puts parts on their axles and turns them, as a builder would. It uses only their edges, the tooth
+// counts and the distance that the drawing gives. The edges are either the outlines that were
+// designed, or what's left of the printed templates once they've been sawn.
 import math { pi, tau }
 import ./form { Kind, Teeth }
 import ./measure
 import ./pair { Pair }
 import ./plane { Loop, Point, point }
+import ./printout
 import ./request { Request, Sizes }
+import ./sheet
+import ./workshop
 
 // Each outline is made of straight pieces, which may stray this far between them.
 const slop = 0.005
 
-// The two outlines after `turn` teeth have gone by, with the mate pushed ahead by `push` mm.
-fn posed(pair: Pair, gear: [Point], mate: [Point], turn: F64, push: F64) -> (Loop, Loop) {
-  teeth = F64(pair.request.teeth)
-  mate_teeth = F64(pair.request.mate_teeth)
-  distance = pair.distance()
-  spun = gear.map(at => plane.turned(at, pi + tau * (turn + 0.5) / teeth))
-  if pair.request.mate is :rack {
-    back = mate.map(at => at.y).min() else panic("an outline has points")
-    slide = (turn - (mate_teeth / 2.0).floor()) * pi * pair.request.sizes.module + push
-    return (spun, mate.map(at => at + point(slide, -back - distance)))
+// The drawing's numbers are rounded too, and so is the distance that it gives.
+const sawn_slop = 0.008
+
+data Assembly { request: Request, gear: Loop, mate: Loop, distance: F64 }
+
+// What the drawing says on the line of its heading that starts with these words.
+fn numbers_said(page: Str, start: Str) -> List<F64> {
+  lines = printout.with_role(page, "heading")[0].texts
+  printout.numbers_in(lines.first_where(line => line.starts_with(start)) else panic("no {start}"))
+}
+
+fn sawn(request: Request) -> Assembly {
+  page = sheet.svg([pair.design(request)])
+  (gear, mate) = workshop.pieces(page, request.sizes.blade)
+  first_tooth = point(if mate.kind is :rack { pi * request.sizes.module / 2.0 } else { 0.0 }, 0.0)
+  Assembly {
+    request,
+    gear: gear.edge,
+    mate: mate.edge.map(at => at - first_tooth),
+    distance: numbers_said(page, "Drill")[0],
+  }
+}
+
+// The two edges after `turn` teeth have gone by, with the mate pushed ahead by `push` mm.
+fn Assembly.posed(self, turn: F64, push: F64) -> (Loop, Loop) {
+  teeth = F64(@request.teeth)
+  mate_teeth = F64(@request.mate_teeth)
+  spun = @gear.map(at => plane.turned(at, pi + tau * (turn + 0.5) / teeth))
+  if @request.mate is :rack {
+    // The rack is put back by whole teeth before the gear would run off its end.
+    run = mate_teeth - 3.0
+    slide = (turn - run * (turn / run).floor() - run - 1.0) * pi * @request.sizes.module + push
+    back = measure.range(@mate, at => at.y).0
+    return (spun, @mate.map(at => at + point(slide, -back - @distance)))
   }
 
-  side = if pair.request.mate is :ring { -1.0 } else { 1.0 }
-  rolling_radius = distance * mate_teeth / (mate_teeth + side * teeth)
+  side = if @request.mate is :ring { -1.0 } else { 1.0 }
+  rolling_radius = @distance * mate_teeth / (mate_teeth + side * teeth)
   angle = -side * (tau * turn / mate_teeth + push / rolling_radius)
-  (spun.map(at => at + point(0.0, side * distance)), mate.map(at => plane.turned(at, angle)))
+  (spun.map(at => at + point(0.0, side * @distance)), @mate.map(at => plane.turned(at, angle)))
 }
 
 // How near some points come to the wood that `path` bounds. It's negative if one is in the wood.
@@ -40,16 +68,32 @@ fn clearance(points: [Point], path: [Point], is_hole: Bool) -> F64 {
   least
 }
 
+fn Assembly.gap(self, turn: F64, push: F64) -> F64 {
+  (gear, mate) = @posed(turn, push)
+  min(clearance(gear, mate, @request.mate is :ring), clearance(mate, gear, false))
+}
+
 // With the play taken up, the teeth have to touch at every moment, and never overlap. That shows
 // that they turn at a steady ratio, that none lets go early, and that the play is what was asked.
 fn expect_to_roll(pair: Pair, steps: Int) {
-  gear_outline = pair.gear.outline(0.0)
-  mate_outline = pair.mate.outline(0.0)
+  designed = Assembly {
+    request: pair.request,
+    gear: pair.gear.outline(0.0),
+    mate: pair.mate.outline(0.0),
+    distance: pair.distance(),
+  }
+
   for step in 0..steps {
-    turn = F64(step) / F64(steps)
-    (gear, mate) = posed(pair, gear_outline, mate_outline, turn, pair.request.sizes.play / 2.0)
-    gap = min(clearance(gear, mate, pair.request.mate is :ring), clearance(mate, gear, false))
-    expect gap.is_near(0.0, slop)
+    expect designed.gap(F64(step) / F64(steps), pair.request.sizes.play / 2.0).is_near(0.0, slop)
+  }
+}
+
+// The same for sawn templates. Each step is on another tooth, and takes up the play the other way.
+fn expect_to_roll_once_sawn(request: Request, steps: Int) {
+  wood = sawn(request)
+  for step in 0..steps {
+    push = request.sizes.play * if step % 2 == 0 { 0.5 } else { -0.5 }
+    expect wood.gap(F64(step) + F64(step) / F64(steps), push).is_near(0.0, sawn_slop)
   }
 }
 
@@ -93,4 +137,34 @@ test "any pair that's accepted turns smoothly" (
   sizes = Sizes { module: 2.0, play: F64(play) / 10.0, axle: 2.0 }
   accepted = pair.design(Request { teeth, mate, mate_teeth, sizes }) catch _ { return }
   expect_to_roll(accepted, 5)
+}
+
+test "templates that are sawn, and drilled as the drawing says, turn with the play asked for" {
+  counts = each("20:31", "8:8", "25:9", "6:rack7", "17:rack9", "7:ring30", "18:ring40")
+  sizes = each("play=0,blade=0", "play=0.5,blade=0.3", "play=0.2,blade=2,module=5,rim=3")
+  expect_to_roll_once_sawn(request.parse("{counts},{sizes}", Sizes {}), 9)
+}
+
+type Halves = Int where 1 <= it <= 16
+
+test "any templates that are drawn turn smoothly once they're sawn" (
+  teeth: FewTeeth,
+  mate: Kind,
+  more: FewTeeth,
+  size: Halves,
+  play: Tenths,
+  blade: Tenths,
+) {
+  mate_teeth = if mate is :ring { teeth + more } else { more }
+  module = F64(size) / 2.0
+  sizes = Sizes {
+    module,
+    play: module * F64(play) / 20.0,
+    blade: module * F64(blade) / 15.0,
+    axle: module,
+  }
+
+  wanted = Request { teeth, mate, mate_teeth, sizes }
+  _ = pair.design(wanted) catch _ { return }
+  expect_to_roll_once_sawn(wanted, 5)
 }
