@@ -11,12 +11,9 @@ pub type Pair {
 
   // How much farther apart the two sit than their pitch lines would put them.
   pub readonly spread: F64,
-
-  // The contact ratio: how many teeth are pushing, on average.
-  pub readonly contact: F64,
 }
-  // The next tooth takes over before the last one lets go.
-  claim @contact >= 1.0
+  // With these very teeth, set this far apart, the next takes over before the last one lets go.
+  claim contact_ratio(@gear, @mate, @spread) >= 1.0
 
   // Each part is what was asked for.
   claim @gear.form.kind is :gear and @gear.form.teeth == @request.teeth
@@ -57,6 +54,19 @@ fn tip_height(own: Form, other: Form, slack: F64) -> F64 {
   }
 
   own.sturdy_tip(limit) else fail Rejection.too_much_play
+}
+
+// How many teeth are pushing, on average, when two parts sit `spread` beyond their pitch lines.
+fn contact_ratio(gear: Part, mate: Part, spread: F64) -> F64 {
+  var in_touch = gear.form.travel_to(gear.tip) + mate.form.travel_to(mate.tip)
+  if mate.form.kind is :gear and spread != 0.0 {
+    // The string runs from one base circle to the other, and spreading them makes it longer.
+    standard = gear.radius_at(0.0) + mate.radius_at(0.0)
+    string = ((standard + spread).powi(2) - (standard * pressure_angle.cos()).powi(2)).sqrt()
+    in_touch -= string - standard * pressure_angle.sin()
+  }
+
+  in_touch / (gear.form.pitch() * pressure_angle.cos())
 }
 
 // Whether a gear's tips would hit its ring's as they leave the mesh. The two tip circles cross at
@@ -112,15 +122,15 @@ pub fn design(request: Request) -> Pair {
   gear_tip = tip_height(gear_form, mate_form, apart.slack)
   mate_tip = tip_height(mate_form, gear_form, apart.slack)
 
-  in_touch = gear_form.travel_to(gear_tip) + mate_form.travel_to(mate_tip) - apart.slack
-  contact = in_touch / (gear_form.pitch() * pressure_angle.cos())
-  if not (contact >= 1.0) { fail Rejection.lets_go(contact) }
-
   gear = Part { form: gear_form, tip: gear_tip, reach: apart.spread - mate_tip, rim: sizes.rim }
   mate = Part { form: mate_form, tip: mate_tip, reach: apart.spread - gear_tip, rim: sizes.rim }
+  contact = contact_ratio(gear, mate, apart.spread)
+  if not (contact >= 1.0) { fail Rejection.lets_go(contact) }
   check_fit(gear, mate, sizes)
-  Pair { request, gear, mate, spread: apart.spread, contact }
+  Pair { request, gear, mate, spread: apart.spread }
 }
+
+pub fn Pair.contact(self) -> F64 { contact_ratio(@gear, @mate, @spread) }
 
 // From the gear's axle to its mate's, or to the center of a ring, or to the back of a rack.
 pub fn Pair.distance(self) -> F64 {

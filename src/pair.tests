@@ -8,7 +8,7 @@ fn ask(teeth: Teeth, mate: Kind, mate_teeth: Teeth, sizes: Sizes = Sizes {}) -> 
 test "large gears are standard, as in the handbooks" {
   pair = ask(20, :gear, 40)
   expect pair.distance() == 120.0
-  expect pair.contact.is_near(1.635, 0.001)
+  expect pair.contact().is_near(1.635, 0.001)
   expect pair.gear.form.shift == 0.0 and pair.mate.form.shift == 0.0
 }
 

@@ -168,3 +168,55 @@ test "any templates that are drawn turn smoothly once they're sawn" (
   _ = pair.design(wanted) catch _ { return }
   expect_to_roll_once_sawn(wanted, 5)
 }
+
+// The contact ratio by the handbooks' formulas, from the sawn tips and the distance to drill at.
+fn measured_contact(request: Request) -> F64 {
+  page = sheet.svg([pair.design(request)])
+  (gear, mate) = workshop.pieces(page, request.sizes.blade)
+  distance = numbers_said(page, "Drill")[0]
+  angle = 20.0.to_radians()
+  module = request.sizes.module
+  radius = F64(request.teeth) * module / 2.0
+  base = radius * angle.cos()
+  mate_base = F64(request.mate_teeth) * module / 2.0 * angle.cos()
+  in_touch = leg(gear.tips(), base) + match request.mate {
+    :gear => leg(mate.tips(), mate_base) - leg(distance, base + mate_base)
+    :ring => leg(distance, mate_base - base) - leg(mate.tips(), mate_base)
+    :rack => (mate.tips() - distance + radius) / angle.sin() - radius * angle.sin()
+  }
+
+  in_touch / (pi * module * angle.cos())
+}
+
+fn leg(hypotenuse: F64, other: F64) -> F64 { (hypotenuse.powi(2) - other.powi(2)).sqrt() }
+
+test "the sawn teeth have the contact ratio that was worked out, and it's at least 1" (
+  teeth: FewTeeth,
+  mate: Kind,
+  more: FewTeeth,
+  play: Tenths,
+) {
+  mate_teeth = if mate is :ring { teeth + more } else { more }
+  wanted = Request { teeth, mate, mate_teeth, sizes: Sizes { module: 10.0, play: F64(play) } }
+  accepted = pair.design(wanted) catch _ { return }
+  contact = measured_contact(wanted)
+  expect contact.is_near(accepted.contact(), 0.002) and contact >= 0.998
+}
+
+fn with_play(wanted: Request, play: F64) -> Request {
+  Request { ..wanted, sizes: Sizes { ..wanted.sizes, play } }
+}
+
+fn is_accepted(wanted: Request) -> Bool {
+  _ = pair.design(wanted) catch _ { return false }
+  true
+}
+
+test "a pair is accepted right up to the point where its sawn teeth would let go" {
+  counts = each("7:8", "30:9", "20:31", "6:rack7", "20:rack7", "8:ring30")
+  wanted = request.parse(counts, Sizes { module: 10.0 })
+  most = form.last_where(0.0, 30.0, play => is_accepted(with_play(wanted, play)))
+  expect pair.design(with_play(wanted, most + 0.001)) fails :lets_go(_)
+  expect measured_contact(with_play(wanted, most)).is_near(1.0, 0.002)
+  expect_to_roll_once_sawn(with_play(wanted, most), 9)
+}

@@ -40,7 +40,7 @@ pub fn motion(pair: Pair) -> Text {
     :rack => "Each turn moves the rack {mm(teeth * pair.gear.form.pitch())}"
   }
 
-  "{gearing}, with {rounded_down(pair.contact)} teeth in contact on average."
+  "{gearing}, with {rounded_down(pair.contact())} teeth in contact on average."
 }
 
 fn remark_on_body(gear: Part, chosen: Sizes) -> Text? {
@@ -72,7 +72,7 @@ pub fn remarks(pair: Pair) -> List<Text> {
     }
   }
 
-  if pair.contact < comfortable_contact {
+  if pair.contact() < comfortable_contact {
     lines.push("Careful: the teeth only just hand over, so saw and drill exactly.")
   }
 
