@@ -30,9 +30,21 @@ pub data Form {
 // its path leans `angle` away from the radius.
 pub fn involute(angle: F64) -> F64 { angle.tan() - angle }
 
+// A rack's tips reach a module below its pitch line, and a gear's involute begins sin² 20° of its
+// radius below its own. The sine is written out, so that a wrong pressure angle can't agree with
+// it.
+pub spec fn clears_a_rack(teeth: Int, module: F64, shift: F64) -> Bool {
+  module - shift <= 0.1169777785 * F64(teeth) * module / 2.0
+}
+
 // The least shift that saves a gear from undercut. It keeps even a rack's tips from reaching past
 // the point where the involute begins.
 pub fn shift_against_undercut(teeth: Teeth, module: F64) -> F64 {
+  require 0.1 <= module <= 100.0
+
+  claim clears_a_rack(teeth, module, result)
+  claim if teeth >= 18 { result == 0.0 } else { not clears_a_rack(teeth, module, result - 1e-6) }
+
   max(1.0 - F64(teeth) * pressure_angle.sin().powi(2) / 2.0, 0.0) * module
 }
 

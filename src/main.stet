@@ -63,6 +63,11 @@ fn complain(exit_code: u8, message: Str) -> u8 {
 }
 
 fn main() -> u8 {
+  // Nothing is drawn if any pair was rejected, and the exit code tells of each failure.
+  claim before io.save_or_print(_, _) { pair.design never failed }
+  claim if io.save_or_print failed _ { result == output_lost }
+  claim if pair.design failed _ { result == rejected }
+
   options = cli.read<Options>("gears") catch e { return cli.report(e) }
 
   var requests = List<Request>()

@@ -18,6 +18,20 @@ pub type Pair {
   // Each part is what was asked for.
   claim @gear.form.kind is :gear and @gear.form.teeth == @request.teeth
   claim @mate.form.kind == @request.mate and @mate.form.teeth == @request.mate_teeth
+  claim @gear.form.module == @request.sizes.module and @mate.form.module == @request.sizes.module
+  claim @mate.rim == @request.sizes.rim
+
+  // Neither part is undercut.
+  claim form.clears_a_rack(@gear.form.teeth, @gear.form.module, @gear.form.shift)
+  claim if @mate.form.kind is :gear {
+    form.clears_a_rack(@mate.form.teeth, @mate.form.module, @mate.form.shift)
+  }
+
+  // The blade can follow both outlines, the axle holes miss the roots, and a ring's tips are clear.
+  claim @request.sizes.blade < @gear.widest_blade() and @request.sizes.blade < @mate.widest_blade()
+  claim @request.sizes.axle < 2.0 * @gear.radius_at(@gear.root())
+  claim if @mate.form.kind is :gear { @request.sizes.axle < 2.0 * @mate.radius_at(@mate.root()) }
+  claim if @mate.form.kind is :ring { not tips_collide(@gear, @mate) }
 
 pub type Rejection =
   | lets_go(contact: F64)
@@ -84,21 +98,22 @@ fn tips_collide(gear: Part, ring: Part) -> Bool {
   ring_turn = ((between + distance * distance) / (2.0 * distance * outer)).acos()
     + involute(ring.form.lean(ring.tip))
     - involute(pressure_angle)
-  gear_turn * F64(gear.form.teeth) < ring_turn * F64(ring.form.teeth)
+  not (gear_turn * F64(gear.form.teeth) >= ring_turn * F64(ring.form.teeth))
 }
 
+// Each comparison is written so that a NaN would reject the pair.
 fn check_fit(gear: Part, mate: Part, sizes: request.Sizes) {
   if mate.form.kind is :ring and tips_collide(gear, mate) { fail Rejection.ring_too_small }
 
   widest_blade = min(gear.widest_blade(), mate.widest_blade())
-  if sizes.blade >= widest_blade { fail Rejection.blade_too_wide(widest_blade) }
+  if not (sizes.blade < widest_blade) { fail Rejection.blade_too_wide(widest_blade) }
 
   var widest_axle = 2.0 * gear.radius_at(gear.root())
   if mate.form.kind is :gear {
     widest_axle = min(widest_axle, 2.0 * mate.radius_at(mate.root()))
   }
 
-  if sizes.axle >= widest_axle { fail Rejection.axle_too_wide(widest_axle) }
+  if not (sizes.axle < widest_axle) { fail Rejection.axle_too_wide(widest_axle) }
 }
 
 pub fn design(request: Request) -> Pair {
