@@ -1,7 +1,7 @@
 // The cutouts between a gear's spokes.
 import math { pi, tau }
 import ./part { Part }
-import ./plane { Loop, point, polar }
+import ./plane { Loop, Point, point, polar }
 import ./request { Sizes }
 
 // Covers the straight pieces that stand in for arcs, and the rounding of the SVG's numbers.
@@ -53,12 +53,41 @@ fn cutout(band: Band, sizes: Sizes, blade: F64) -> Loop? {
   whole
 }
 
+// How near a straight piece of a line comes to the axle's center.
+fn nearest_to_axle(from: Point, to: Point) -> F64 {
+  along = to - from
+  if from.dot(along) >= 0.0 { return from.length() }
+  if to.dot(along) <= 0.0 { return to.length() }
+  from.cross(to).abs() / along.length()
+}
+
+// Whether a blade that follows this line leaves the chosen thickness at the hub and at the rim.
+fn leaves_hub_and_rim(line: [Point], gear: Part, sizes: Sizes, blade: F64) -> Bool {
+  inner = sizes.axle / 2.0 + sizes.hub + blade / 2.0
+  outer = gear.radius_at(gear.root()) - sizes.rim - blade / 2.0
+  for at, from in line {
+    to = line[(at + 1) % line.size]
+    if not (nearest_to_axle(from, to) >= inner and from.length() <= outer) { return false }
+  }
+
+  true
+}
+
 // The saw lines for a part's cutouts, or with a blade of 0 their finished edges. It has none unless
 // it's a plain gear with room for them.
 pub fn cutouts(part: Part, sizes: Sizes, blade: F64) -> List<Loop> {
+  claim every line in result { leaves_hub_and_rim(line, part, sizes, blade) }
+
   if part.form.kind is not :gear or sizes.spokes == 0 { return [] }
   first = cutout(band(part.radius_at(part.root()), sizes), sizes, blade) else return []
-  List.filled_by(sizes.spokes, number => {
+  lines = List.filled_by(sizes.spokes, number => {
     first.map(at => plane.turned(at, tau * F64(number) / F64(sizes.spokes)))
   })
+
+  // A proof can't follow the trigonometry, so the lines are measured instead.
+  if not lines.all(line => leaves_hub_and_rim(line, part, sizes, blade)) {
+    panic("a cutout would cut into the hub or the rim")
+  }
+
+  lines
 }
