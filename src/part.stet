@@ -50,11 +50,15 @@ fn Part.gullet(self) -> Gullet {
   Gullet { center: @on_flank(@reach, radius), radius }
 }
 
+fn Part.height_of(self, at: Point) -> F64 {
+  radius = @form.radius() else return at.y
+  at.length().copysign(radius) - radius
+}
+
 // The height of the bottom of a gap.
 pub fn Part.root(self) -> F64 {
   gullet = @gullet()
-  radius = @form.radius() else return gullet.center.y - gullet.radius
-  gullet.center.length().copysign(radius) - radius - gullet.radius
+  @height_of(gullet.center) - gullet.radius
 }
 
 // The height of a rack's back, or of a ring's outside.
@@ -122,9 +126,30 @@ fn Part.all_teeth(self, tooth: [Point]) -> List<Point> {
   path
 }
 
+// Counts the teeth on a line, by how often it climbs past the halfway point from roots to tips.
+fn Part.teeth_on(self, line: [Point], blade: F64) -> Int {
+  halfway = (@root() + @tip + blade) / 2.0
+  var count = 0, was_above = line.last() is some(last) and @height_of(last) > halfway
+  for at in line {
+    is_above = @height_of(at) > halfway
+    if is_above and not was_above { count += 1 }
+    was_above = is_above
+  }
+
+  count
+}
+
 // The line for the middle of a blade to follow. With a blade of 0, it's the finished edge.
 pub fn Part.outline(self, blade: F64) -> Loop {
-  offset = blade / 2.0
+  claim @teeth_on(result, blade) == @form.teeth
+
+  // A proof can't follow the trigonometry, so the teeth are counted instead.
+  line = @traced(blade / 2.0)
+  if @teeth_on(line, blade) != @form.teeth { panic("an outline has the wrong number of teeth") }
+  line
+}
+
+fn Part.traced(self, offset: F64) -> Loop {
   var path = @all_teeth(@tooth(offset))
   if @form.kind is not :rack { return path }
 

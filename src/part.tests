@@ -17,6 +17,16 @@ test "an outline has its teeth, and doesn't cross itself" {
   expect not measure.any_cross(measure.edges(outline))
 }
 
+test "the count of teeth notices one that's missing" {
+  part = standard(each(Kind.all), 36)
+  line = part.outline(0.3)
+  tooth = part.tooth(0.15).size
+  expect part.teeth_on(line, 0.3) == 36
+  expect part.teeth_on(line[tooth..], 0.3) == 35
+  expect part.teeth_on(line[tooth / 2..] + line[..tooth / 2], 0.3) == 36
+  expect part.teeth_on([], 0.3) == 0
+}
+
 test "a gear's flank is traced by a string that unwinds from the base circle" {
   base = 40.0 * 20.0.to_radians().cos()
   flank = standard(:gear, 20).half_tooth(0.0).filter(at => base + 0.01 < at.length() < 43.99)

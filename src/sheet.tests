@@ -64,6 +64,39 @@ test "every template is one closed path with the teeth that were asked for" (
   expect_teeth(second, mate_teeth, sizes.module)
 }
 
+table Scale | module: F64 {
+  tiny      | 0.1
+  fine      | 0.7
+  usual     | 3.175
+  huge      | 100.0
+}
+
+type Thousandths = Int where 0 <= it <= 1000
+type FewTeeth = Int where 5 <= it <= 40
+
+test "templates are closed and uncrossed at any scale, with any blade" (
+  counts: (FewTeeth, FewTeeth),
+  mate: Kind,
+  scale: Scale,
+  play: Thousandths,
+  blade: Thousandths,
+) {
+  (teeth, more) = counts
+  mate_teeth = if mate is :ring { teeth + more } else { more }
+  module = scale.module
+  sizes = Sizes {
+    module,
+    play: module * F64(play) / 1000.0,
+    blade: module * F64(blade) / 700.0,
+    axle: 0.1,
+  }
+
+  accepted = pair.design(Request { teeth, mate, mate_teeth, sizes }) catch _ { return }
+  [first, second] = printout.with_role(svg([accepted]), "template") else panic("expected two")
+  expect_teeth(first, teeth, module)
+  expect_teeth(second, mate_teeth, module)
+}
+
 test "the widest blade that's accepted still has a line to follow" {
   var wanted = request.parse(each("7:9", "6:rack3", "7:ring13", "30:ring39"), Sizes { blade: 9.0 })
   _ = pair.design(wanted) catch :blade_too_wide(widest) {
