@@ -1,7 +1,9 @@
 import ./form { Kind }
 import ./measure
 import ./pair
+import ./printout { drawn, numbers_in }
 import ./request { Request, Sizes }
+import ./workshop
 
 fn gear_on_rack(teeth: Int) -> Part {
   pair.design(Request { teeth, mate: :rack, mate_teeth: 10, sizes: Sizes { play: 0.0 } }).gear
@@ -40,4 +42,67 @@ test "the close-up can be drawn with as much play as any pair accepts" {
     accepted = pair.design(request) catch _ { continue }
     expect draw(accepted.gear) is not none
   }
+}
+
+// The width of a wheel's first tooth at a radius, as the angle between its flanks.
+fn angle_across(edge: [Point], radius: F64) -> F64 {
+  var least = F64.infinity()
+  for (from, to) in measure.edges(edge) {
+    if (from.length() < radius) == (to.length() < radius) { continue }
+    crossing = from.mix(to, (radius - from.length()) / (to.length() - from.length()))
+    least = min(least, crossing.x.atan2(crossing.y).abs())
+  }
+
+  2.0 * least
+}
+
+test "no sawn tooth is cut in under its flanks, whatever its mate" {
+  page = drawn("{each(7, 10, 17, 18)}:{each("9", "45", "ring40", "rack5")}")
+  (first, second) = workshop.pieces(page, 0.3)
+  for gear in [first, second].filter(piece => piece.kind is :gear) {
+    // Seen from the axle, a tooth only gets wider from its tip down to its root.
+    var widest = 0.0
+    for radius in plane.spread(gear.tips() - 0.01, gear.roots() + 0.01, 40) {
+      angle = angle_across(gear.edge, radius)
+      expect angle >= widest - 2.0 * workshop.slop / radius
+      widest = max(widest, angle)
+    }
+  }
+}
+
+test "a sawn gear has the shift that the handbooks ask for, and that its close-up gives" {
+  (teeth, shift) = each((7, 0.5906), (10, 0.4151), (14, 0.1812), (17, 0.0057))
+  page = drawn("30:{teeth},module=10,play=0")
+  (_, gear) = workshop.pieces(page, 0.3)
+  radius = F64(teeth) * 5.0
+  width = 10.0 * (1.570796 + 2.0 * shift * 0.363970)
+  expect (angle_across(gear.edge, radius) * radius).is_near(width, 2.0 * workshop.slop)
+
+  close_up = printout.with_role(page, "undercut")[0]
+  expect close_up.texts[3] == "Shifted out {(10.0 * shift).to_fixed(2)} mm"
+}
+
+test "the close-up has the bitten tooth first, and gives each root's true width" {
+  page = drawn("{each(7, 12)}:40")
+  close_up = printout.with_role(page, "undercut")[0]
+  [plain, right_bite, left_bite, shifted] =
+    close_up.outlines.map(each => each.points) else panic("expected two teeth and two bites")
+  expect close_up.texts[2].starts_with("Unshifted") and close_up.texts[3].starts_with("Shifted")
+  expect close_up.text_corners[5].x < 0.0 and close_up.text_corners[6].x > 0.0
+  expect (plain + right_bite + left_bite).all(at => at.x < 0.0) and shifted.all(at => at.x > 0.0)
+
+  // A module of 4 is shown as 15.
+  arrows = close_up.lines.filter(line => line.role == "measure").map(line => line.points)
+  for number, wood in [plain + right_bite, shifted] {
+    [left, right] = arrows[5 * number + 2] else panic("expected an arrow")
+    expect measure.distance_to(wood, right) < 0.002
+    expect numbers_in(close_up.texts[number])[0].is_near((right.x - left.x) * 4.0 / 15.0, 0.006)
+  }
+
+  // The second tooth is the one on the template, which is thinnest somewhere inside the base
+  // circle.
+  (gear, _) = workshop.pieces(page, 0.3)
+  widths = plane.spread(gear.roots() + 0.01, gear.roots() + 4.0, 80)
+    .map(radius => 2.0 * radius * (angle_across(gear.edge, radius) / 2.0).sin())
+  expect widths.min() is some(thinnest) and thinnest.is_near(numbers_in(close_up.texts[1])[0], 0.02)
 }
