@@ -1,5 +1,7 @@
 // These tests run the real main on a simulated machine.
 import server/scenarios { CommandResult, read_file, run_command }
+import ./plane
+import ./printout { Drawn }
 
 fn with_tool(scene: fn()) { scenarios.run(main, autostart: false, scene) }
 
@@ -68,6 +70,27 @@ test "the drawing is printed, or saved by --out" with scenarios {
     expect read_file("plan.svg") == printed
 
     expect run_command("9:14 -o missing/plan.svg").exit_code == 3
+  })
+}
+
+// A drawing's figures after its ruler, wherever on the page they are.
+fn sections(page: Str) -> List<Drawn> {
+  printout.figures(page)[1..].map(figure => Drawn { ..figure, origin: plane.point(0.0, 0.0) })
+}
+
+test "each pair is drawn just as it would be alone, with its own sizes" with scenarios {
+  with_tool(() => {
+    pairs = ["9:14,blade=1", "12:ring30,module=3,play=0.1", "20:rack5,rim=5", "9:14"]
+    together = run_command("{pairs.join(" ")} --axle 5").stdout
+    expect sections(together) == pairs.flat_map(text => sections(printout.drawn("{text},axle=5")))
+  })
+}
+
+test "the drawing says all that the summary does" with scenarios {
+  with_tool(() => {
+    result = run_command(each("7:8,play=0.2", "12:ring48", "14:rack9"))
+    said = result.stderr.lines()[1..].map(line => "{line.trim()}")
+    expect said.size > 2 and printout.with_role(result.stdout, "heading")[0].texts[2..] == said
   })
 }
 

@@ -56,6 +56,12 @@ test "a blade that follows the line just grazes the finished edge" {
   }
 }
 
+test "a ring's widest blade fits the hollow of its flanks, as well as its gaps" {
+  ring = Part { ..standard(:ring, 34), tip: 4.095 }
+  base = 68.0 * 20.0.to_radians().cos()
+  expect ring.widest_blade().is_near(2.0 * (63.905.powi(2) - base.powi(2)).sqrt(), 1e-6)
+}
+
 test "the root is the lowest point of a gap" {
   gear = standard(:gear, 20)
   expect gear.outline(0.0).map(at => at.length()).min() is some(nearest)

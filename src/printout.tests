@@ -1,12 +1,16 @@
 // Reads shapes back out of the SVG, so that tests can measure what the user gets.
+import math { tau }
 import ./pair
-import ./plane { Loop, Point, point }
+import ./plane { Loop, Point, point, polar }
 import ./request { Sizes }
 import ./sheet
 
 pub data Circle { role: Text, x: F64, y: F64, radius: F64 }
 pub data Outline { role: Text, points: Loop }
 pub data Line { role: Text, points: List<Point> }
+
+// How a shape is painted. A circle's points go around it.
+pub data Paint { stroke: Text, width: F64, is_filled: Bool, points: List<Point> }
 
 // A figure. Its shapes are measured from its `origin` on the page, and y points up in both.
 pub data Drawn {
@@ -17,6 +21,7 @@ pub data Drawn {
   circles: List<Circle> = [],
   texts: List<Text> = [],
   text_corners: List<Point> = [],
+  paints: List<Paint> = [],  // For every shape but text, in the order that they're painted.
 }
 
 // The drawing for one pair, which is written as on the command line.
@@ -67,19 +72,29 @@ fn Drawn.add(edit self, tag: Str) {
   }
 
   role = attribute(tag, "class")
+  var points = List<Point>(), is_filled = attribute(tag, "fill") != "none"
   if tag.contains("<circle") {
-    @circles.push(Circle {
+    circle = Circle {
       role,
       x: number(attribute(tag, "cx")),
       y: -number(attribute(tag, "cy")),
       radius: number(attribute(tag, "r")),
-    })
+    }
+
+    points = plane.spread(0.0, tau, 60).map(angle => circle.center() + polar(circle.radius, angle))
+    @circles.push(circle)
   } else if attribute(tag, "d").strip_suffix("Z") is some(closed) {
-    @outlines.push(Outline { role, points: stroke(closed) })
+    points = stroke(closed)
+    @outlines.push(Outline { role, points })
   } else {
     if role == "saw" or role == "finished" { panic("an outline isn't closed") }
-    @lines.push(Line { role, points: stroke(attribute(tag, "d")) })
+    points = stroke(attribute(tag, "d"))
+    is_filled = is_filled and not tag.contains(`fill="none"/>`)
+    @lines.push(Line { role, points })
   }
+
+  width = number(attribute(tag, "stroke-width"))
+  @paints.push(Paint { stroke: attribute(tag, "stroke"), width, is_filled, points })
 }
 
 pub fn figures(svg: Str) -> List<Drawn> {

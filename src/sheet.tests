@@ -37,6 +37,24 @@ test "figures are on the page in reading order, and none covers another" {
   }
 }
 
+test "nothing on a template or a meshed view is painted over" {
+  page = drawn("16:{each(Kind.all).name}37")
+  for figure in printout.with_role(page, "template") + printout.with_role(page, "meshed") {
+    for at, paint in figure.paints {
+      middle = paint.points[0].mix(paint.points[1], 0.5)
+      for later in figure.paints[at + 1..] {
+        expect not (later.is_filled and measure.encloses(later.points, middle))
+      }
+    }
+  }
+}
+
+test "a template's lines are black, and fine enough to saw down the middle of" {
+  for template in printout.with_role(drawn("16:{each(Kind.all).name}37"), "template") {
+    expect template.paints.all(paint => paint.stroke == "#000000" and 0.1 <= paint.width <= 0.25)
+  }
+}
+
 fn expect_teeth(template: Drawn, teeth: Int, module: F64) {
   outline = template.outlines[0].points
   is_rack = template.role == "template rack"
