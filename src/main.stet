@@ -65,6 +65,8 @@ fn complain(exit_code: u8, message: Str) -> u8 {
 fn main() -> u8 {
   // Nothing is drawn if any pair was rejected, and the exit code tells of each failure.
   claim before io.save_or_print(_, _) { pair.design never failed }
+  claim never uses files except [io.save_or_print]
+  claim never uses Stdout except [io.save_or_print, cli.read, cli.report]
   claim if io.save_or_print failed _ { result == output_lost }
   claim if pair.design failed _ { result == rejected }
 
