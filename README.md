@@ -41,15 +41,30 @@ A pair is rejected if one tooth would let go before the next takes over, the bla
 
 ## What's proved, and what's only tested
 
-**Checked on every run.** A pair is only accepted if its contact ratio is at least 1, so that the next tooth takes over in time. It's proved that no code can make a pair without that. Working the ratio out is only tested.
+The program's trigonometry isn't proved. So the main rules are checked as it runs, and it's proved that nothing gets past those checks.
+
+**Checked on every run.**
+- A pair is only accepted if its contact ratio is at least 1, so that the next tooth takes over in time. The ratio is worked out from the two parts' own tips and their spacing. Its formula, and turning that spacing into the distance to drill at, are only tested.
+- A pair is only accepted if the blade fits between the teeth, the axle holes miss the roots, and a gear's tips miss its ring's. Working those limits out is only tested.
+- The teeth on every outline are counted, and have to be as many as its part has.
+- Every cutout's line is measured, and has to leave the chosen thickness around the axle hole and under the roots, after the blade's share. Finding the roots is only tested.
+
+If one of the last two ever failed, that would be a bug, and the program would stop with exit code 101 before it wrote anything.
 
 **Proved.**
-- An accepted pair has the kinds and tooth counts that were requested, and the step that repeats a tooth gives the right number of points for that count. That an outline is one closed, uncrossed path with those teeth is only tested.
-- The band that cutouts come from leaves the chosen thickness around the axle hole and under the roots. Finding the roots, and keeping the cutouts inside the band, are only tested.
+- An accepted pair's parts have the kinds, tooth counts and module that were requested, and a ring or a rack is given the requested rim.
+- Each gear of an accepted pair is shifted far enough that a 20° rack wouldn't undercut it. The shift that's worked out is the least that does that, and is 0 from 18 teeth up. That the outline follows the shift is only tested.
+- The band that cutouts come from leaves the chosen thickness at the hub and the rim, and at most 0.02 mm more.
+- If any pair is rejected, no drawing is printed or saved, and the exit code is 1. If the drawing can't be written, it's 3.
 
-**Only tested.**
-- Finished outlines are put on axles at the given distance, and turned. With the requested play taken up, they always touch and never overlap, to within 0.005 mm.
+**Only tested.** The checks and proofs stop at a part's lines, so all that's on the page is only tested. Tests read the SVG back, and saw the templates out by taking half a blade from each side of the line.
+- The sawn parts are put on axles at their crosshairs, as far apart as the drawing says, and turned. With the requested play taken up either way, they touch and don't overlap at each position that's tried, to within 0.008 mm. So do the outlines before they're printed, to within 0.005 mm.
+- The sawn teeth have the contact ratio that was worked out, and a pair is accepted right up to where it falls to 1.
+- Each outline is one closed path that doesn't cross itself, and no sawn tooth is cut in under its flanks.
+- The sawn wood has its hub, rim and spokes, its axle hole is on its center, and two racks butt together.
+- The ruler, the templates' labels and the dimensions agree with what's drawn.
+- Every pair is on the page at full size, no figure covers another, and no template's line is painted over. The width of text is estimated, since the viewer chooses the font.
 - Flanks follow an unwinding string, and shifts and distances match gear handbooks.
 - A rack's tip cuts into an unshifted small gear, and misses the shifted one.
-- The saw line stays half a blade from the finished edge.
-- The SVG is read back and measured, for its scale, tooth counts, hubs, rims, spokes and dimensions.
+
+The tests that saw and turn use gears of up to about 60 teeth. The largest pairs are only drawn, under the checks above. No test uses a real printer or saw.
