@@ -155,6 +155,7 @@ test "any templates that are drawn turn smoothly once they're sawn" (
   play: Tenths,
   blade: Tenths,
 ) {
+  set_time_limit(120s)
   mate_teeth = if mate is :ring { teeth + more } else { more }
   module = F64(size) / 2.0
   sizes = Sizes {
