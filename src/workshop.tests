@@ -56,7 +56,25 @@ fn punch_mark(template: Drawn) -> Point {
 
 fn measured_from(origin: Point, path: [Point]) -> Loop { path.map(at => at - origin) }
 
-fn cut_out(template: Drawn, blade: F64) -> Piece {
+// How far into the wood a cut reaches from the middle of a line, for someone who follows the
+// advice.
+fn wood_taken(advice: Str, blade: F64, ink: F64) -> F64 {
+  match advice {
+    "Saw down the middle of the line." => blade / 2.0
+    "Saw in the waste, up to the middle of the line." => 0.0
+    "Saw beside the line, in the waste." => -ink / 2.0
+    else => panic("can't follow: {advice}")
+  }
+}
+
+fn sawing_advice(page: Str) -> Text {
+  sizes = printout.with_role(page, "heading")[0].texts[1]
+  sizes.cut_text(" mm. ").1 else panic("no advice in {sizes}")
+}
+
+fn cut_out(template: Drawn, advice: Str, real_blade: F64) -> Piece {
+  // Any cut leaves the same wood as some blade would, on the middle of the line.
+  blade = 2.0 * wood_taken(advice, real_blade, ink: template.paints[0].width)
   kind = Kind.from_name(template.role.trim_prefix("template ")) else panic("not a template")
   expect template.outlines.all(outline => outline.role == "saw")
   edge = saw(template.outlines[0].points, blade, is_hole: kind is :ring)
@@ -84,7 +102,11 @@ fn cut_out(template: Drawn, blade: F64) -> Piece {
 // The two parts of a drawing of one pair.
 pub fn pieces(page: Str, blade: F64) -> (Piece, Piece) {
   [gear, mate] = printout.with_role(page, "template") else panic("expected two templates")
-  (cut_out(gear, blade), cut_out(mate, blade))
+  advice = sawing_advice(page)
+
+  // Someone who asks for no allowance still has a blade with some width.
+  real_blade = if blade == 0.0 { 0.3 } else { blade }
+  (cut_out(gear, advice, real_blade), cut_out(mate, advice, real_blade))
 }
 
 // How far a point is from a wheel's center, or from a rack's back.
