@@ -1,7 +1,7 @@
 # Notes
 
 ## Open questions about the spec
-- **What is "blade width"?** It's taken as the width of the cut that the blade leaves, its kerf, and not the blade's depth from teeth to back. A template's line runs half of that width out in the waste, so sawing down the middle of the line leaves the right shape. A width of 0 draws the finished edge, for someone who saws beside the line.
+- **What is "blade width"?** It's taken as the width of the cut that the blade leaves, its kerf, and not the blade's depth from teeth to back. A template's line runs half of that width out in the waste, so sawing down the middle of the line leaves the right shape. A width of 0 draws the finished edge, for someone who saws in the waste, up to the middle of the line.
 - **What is "tooth size"?** It's taken as the module in millimeters: the pitch diameter divided by the tooth count.
 - **What is "play"?** It's taken as how far one gear can move along its rolling circle while the other is held still.
 
@@ -11,7 +11,7 @@
 3. Spoke cutouts always leave the thickness that I chose at the hub and at the rim, even after the blade has taken its share.
 4. If I drill the axles as far apart as the drawing says, the gears turn without jamming, and have the play that I asked for.
 5. A small gear's roots are never undercut.
-6. Templates are full size, and sawing down the middle of the line leaves the right shape.
+6. Templates are full size, and sawing as the drawing says leaves the right shape.
 
 ## Other rules that a user would notice
 - The pressure angle is always 20°.

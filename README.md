@@ -20,7 +20,7 @@ A pair is two tooth counts: `12:36` for two gears, `10:ring40` for a gear inside
 |-|-|-|
 | `--module` | 4 | Tooth size: the pitch diameter for each tooth. Teeth are 3.14 modules apart. |
 | `--play` | 0.4 | How far one gear can move while the other is held. |
-| `--blade` | 0.3 | The width of the blade's cut. Saw down the middle of the line. With 0, the line is the finished edge. |
+| `--blade` | 0.3 | The width of the blade's cut. Saw down the middle of the line. With 0, the middle of the line is the finished edge, so saw in the waste up to there. |
 | `--axle` | 6 | The diameter of the axle holes. |
 | `--hub` | 8 | The wood that cutouts leave around the axle hole. |
 | `--rim` | 8 | The wood behind the roots of the teeth, on rings and racks too. |

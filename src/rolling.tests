@@ -146,17 +146,7 @@ test "templates that are sawn, and drilled as the drawing says, turn with the pl
 }
 
 test "templates with no allowance for the blade don't jam, if they're sawn as the drawing says" {
-  wanted = request.parse("20:40,blade=0", Sizes {})
-  page = sheet.svg([pair.design(wanted)])
-  var wood = sawn(wanted)
-  if page.contains("Saw beside the line") {
-    // That leaves all of the ink on the wood.
-    ink = printout.with_role(page, "template")[0].paints[0].width
-    wood.gear = workshop.saw(wood.gear, -ink, is_hole: false)
-    wood.mate = workshop.saw(wood.mate, -ink, is_hole: false)
-  }
-
-  expect wood.gap(0.0, push: 0.0) > 0.0
+  expect_to_roll_once_sawn(request.parse("20:40,blade=0", Sizes {}), 4)
 }
 
 type Halves = Int where 1 <= it <= 16

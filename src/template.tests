@@ -75,8 +75,10 @@ test "two sawn racks butt together with no break in their teeth" {
 }
 
 test "the heading says which side of the line to saw on" {
-  (blade, advice) =
-    each(("0", "Saw beside the line, in the waste."), ("0.3", "Saw down the middle of the line."))
+  (blade, advice) = each(
+    ("0", "Saw in the waste, up to the middle of the line."),
+    ("0.3", "Saw down the middle of the line."),
+  )
   heading = printout.with_role(drawn("20:rack5,blade={blade}"), "heading")[0]
   expect heading.texts[0] == "20-tooth gear and 5-tooth rack"
   expect heading.texts[1] == "Sizes: module 4 mm, play 0.4 mm, blade {blade} mm. {advice}"

@@ -20,7 +20,8 @@ pub fn sizes(pair: Pair) -> Text {
 }
 
 pub fn sawing(pair: Pair) -> Str {
-  if pair.request.sizes.blade == 0.0 { return "Saw beside the line, in the waste." }
+  // The edge is under the middle of the ink, and leaving all of the ink would use up the play.
+  if pair.request.sizes.blade == 0.0 { return "Saw in the waste, up to the middle of the line." }
   "Saw down the middle of the line."
 }
 

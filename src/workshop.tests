@@ -58,11 +58,10 @@ fn measured_from(origin: Point, path: [Point]) -> Loop { path.map(at => at - ori
 
 // How far into the wood a cut reaches from the middle of a line, for someone who follows the
 // advice.
-fn wood_taken(advice: Str, blade: F64, ink: F64) -> F64 {
+fn wood_taken(advice: Str, blade: F64) -> F64 {
   match advice {
     "Saw down the middle of the line." => blade / 2.0
     "Saw in the waste, up to the middle of the line." => 0.0
-    "Saw beside the line, in the waste." => -ink / 2.0
     else => panic("can't follow: {advice}")
   }
 }
@@ -74,7 +73,7 @@ fn sawing_advice(page: Str) -> Text {
 
 fn cut_out(template: Drawn, advice: Str, real_blade: F64) -> Piece {
   // Any cut leaves the same wood as some blade would, on the middle of the line.
-  blade = 2.0 * wood_taken(advice, real_blade, ink: template.paints[0].width)
+  blade = 2.0 * wood_taken(advice, real_blade)
   kind = Kind.from_name(template.role.trim_prefix("template ")) else panic("not a template")
   expect template.outlines.all(outline => outline.role == "saw")
   edge = saw(template.outlines[0].points, blade, is_hole: kind is :ring)
