@@ -70,6 +70,13 @@ fn main() -> u8 {
   claim if io.save_or_print failed _ { result == output_lost }
   claim if pair.design failed _ { result == rejected }
 
+  // A pair that can't be read is never just left out.
+  claim before io.save_or_print(_, _) { request.parse never failed }
+  claim if request.parse failed _ { result == misused }
+
+  // Once the command line is read, exit code 0 means that the drawing was written.
+  claim if cli.read returned _ { (result == 0) == (io.save_or_print returned _) }
+
   options = cli.read<Options>("gears") catch e { return cli.report(e) }
 
   var requests = List<Request>()
