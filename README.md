@@ -37,7 +37,7 @@ The drawing goes to standard output, or to the file after `-o`. A summary goes t
 
 Print at 100%, and measure the ruler at the top. The drawing is one sheet, as large as it has to be, so use your printer's poster or tile setting.
 
-A pair is rejected if one tooth would let go before the next takes over, the blade can't turn between the teeth, a gear's tips would hit its ring's, or the axle hole would cut through the roots. Then nothing is drawn, and the exit code is 1. It's 2 for a wrong command line, and 3 if the drawing can't be written.
+A pair is rejected if one tooth would let go before the next takes over, the blade can't turn between the teeth, a gear's tips would hit its ring's, or the axle hole would cut through the roots. Then nothing is drawn, and the exit code is 1. It's 2 for a wrong command line, and 3 if the drawing can't be written. If standard output is a pipe whose reader stops early, as with `| head`, the program ends quietly with 141, like other commands.
 
 ## What's proved, and what's only tested
 
@@ -55,7 +55,7 @@ If one of the last two ever failed, that would be a bug, and the program would s
 - An accepted pair's parts have the kinds, tooth counts and module that were requested, and a ring or a rack is given the requested rim.
 - Each gear of an accepted pair is shifted far enough that a 20° rack wouldn't undercut it. The shift that's worked out is the least that does that, and is 0 from 18 teeth up. That the outline follows the shift is only tested.
 - The band that cutouts come from leaves the chosen thickness at the hub and the rim, and at most 0.02 mm more.
-- If any pair is rejected, no drawing is printed or saved, and the exit code is 1. If the drawing can't be written, it's 3.
+- If any pair is rejected, no drawing is printed or saved, and the exit code is 1. The same goes for a pair that can't be read, with 2. Once the command line is read, the exit code is only 0 if the drawing was written, and it's 3 if the write returns an error. A closed pipe on standard output ends the program before that, which is only tested.
 
 **Only tested.** The checks and proofs stop at a part's lines, so all that's on the page is only tested. Tests read the SVG back, and saw the templates out by taking half a blade from each side of the line.
 - The sawn parts are put on axles at their crosshairs, as far apart as the drawing says, and turned. With the requested play taken up either way, they touch and don't overlap at each position that's tried, to within 0.008 mm. So do the outlines before they're printed, to within 0.005 mm.

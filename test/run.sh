@@ -12,3 +12,8 @@ test "$code" = 1
 grep -qF 'let go' summary
 
 "$PROGRAM" --help | grep -q 'ring48'
+
+# A reader that stops early ends the program quietly. The drawing is more than a pipe can hold.
+{ "$PROGRAM" 2000:4000 2> summary || echo "$?" > code; } | head -c 1 > /dev/null
+test "$(cat code)" = 141
+test ! -s summary
