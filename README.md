@@ -67,4 +67,4 @@ If one of the last two ever failed, that would be a bug, and the program would s
 - Flanks follow an unwinding string, and shifts and distances match gear handbooks.
 - A rack's tip cuts into an unshifted small gear, and misses the shifted one.
 
-The tests that saw and turn use gears of up to about 60 teeth. The largest pairs are only drawn, under the checks above. No test uses a real printer or saw.
+Most tests that saw and turn use gears of up to about 60 teeth, and one uses five pairs of up to 1,000. The largest pairs are only drawn, under the checks above. No test uses a real printer or saw.

@@ -58,8 +58,10 @@ fn Assembly.posed(self, turn: F64, push: F64) -> (Loop, Loop) {
 
 // How near some points come to the wood that `path` bounds. It's negative if one is in the wood.
 fn clearance(points: [Point], path: [Point], is_hole: Bool) -> F64 {
+  (low, high) = measure.range(path, at => at.y)
   var least = F64.infinity()
   for at in points {
+    if not is_hole and not (low - 0.1 <= at.y <= high + 0.1) { continue }
     in_wood = measure.encloses(path, at) != is_hole
     distance = measure.distance_within(path, at, if in_wood { F64.infinity() } else { 0.1 })
     least = min(least, if in_wood { -distance } else { distance })
@@ -143,6 +145,19 @@ test "templates that are sawn, and drilled as the drawing says, turn with the pl
   counts = each("20:31", "8:8", "25:9", "6:rack7", "17:rack9", "7:ring30", "18:ring40")
   sizes = each("play=0,blade=0", "play=0.5,blade=0.3", "play=0.2,blade=2,module=5,rim=3")
   expect_to_roll_once_sawn(request.parse("{counts},{sizes}", Sizes {}), 9)
+}
+
+test "templates with hundreds of teeth turn smoothly once they're sawn" {
+  set_time_limit(120s)
+  counts = each("8:240", "1000:6", "150:301", "400:rack30", "9:ring300")
+  wood = sawn(request.parse(counts, Sizes { spokes: 0 }))
+
+  // The steps go all the way around the larger wheel, where any error in the pitch has added up.
+  most = max(wood.request.teeth, wood.request.mate_teeth)
+  for step in 0..7 {
+    push = wood.request.sizes.play * if step % 2 == 0 { 0.5 } else { -0.5 }
+    expect wood.gap(F64(step * (most - 3) / 6) + F64(step) / 7.0, push).is_near(0.0, sawn_slop)
+  }
 }
 
 test "templates with no allowance for the blade don't jam, if they're sawn as the drawing says" {
