@@ -47,7 +47,7 @@ The program's trigonometry isn't proved. So the main rules are checked as it run
 - A pair is only accepted if its contact ratio is at least 1, so that the next tooth takes over in time. The ratio is worked out from the two parts' own tips and their spacing. Its formula, and turning that spacing into the distance to drill at, are only tested.
 - A pair is only accepted if the blade fits between the teeth, the axle holes miss the roots, and a gear's tips miss its ring's. Working those limits out is only tested.
 - The teeth on every outline are counted, and have to be as many as its part has.
-- Every cutout's line is measured, and has to leave the chosen thickness around the axle hole and under the roots, after the blade's share. Finding the roots is only tested.
+- Every cutout's line is measured, and has to leave the chosen thickness around the axle hole and under the roots, after the blade's share. It mustn't go around the hub, which would cut it loose. Finding the roots, the spokes' width, and that a gear with room gets cutouts at all are only tested.
 
 If one of the last two ever failed, that would be a bug, and the program would stop with exit code 101 before it wrote anything.
 

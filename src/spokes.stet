@@ -61,6 +61,20 @@ fn nearest_to_axle(from: Point, to: Point) -> F64 {
   from.cross(to).abs() / along.length()
 }
 
+// A closed line goes around the axle's center if it passes to the right of it an odd number of
+// times.
+fn goes_around_axle(line: [Point]) -> Bool {
+  var is_odd = false
+  for at, from in line {
+    to = line[(at + 1) % line.size]
+    if (from.y > 0.0) != (to.y > 0.0) and (from.cross(to) > 0.0) == (to.y > from.y) {
+      is_odd = not is_odd
+    }
+  }
+
+  is_odd
+}
+
 // Whether a blade that follows this line leaves the chosen thickness at the hub and at the rim.
 fn leaves_hub_and_rim(line: [Point], gear: Part, sizes: Sizes, blade: F64) -> Bool {
   inner = sizes.axle / 2.0 + sizes.hub + blade / 2.0
@@ -70,7 +84,7 @@ fn leaves_hub_and_rim(line: [Point], gear: Part, sizes: Sizes, blade: F64) -> Bo
     if not (nearest_to_axle(from, to) >= inner and from.length() <= outer) { return false }
   }
 
-  true
+  not goes_around_axle(line)
 }
 
 // The saw lines for a part's cutouts, or with a blade of 0 their finished edges. It has none unless

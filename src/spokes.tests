@@ -26,6 +26,12 @@ test "the check refuses a line that's too near the hub or the rim, even between 
   expect leaves_hub_and_rim(line, gear, sizes, blade: 2.0) == is_safe
 }
 
+test "the check refuses a line that goes around the hub, which would cut it loose" {
+  square = [point(30.0, 30.0), point(-30.0, 30.0), point(-30.0, -30.0), point(30.0, -30.0)]
+  diamond = [point(30.0, 0.0), point(0.0, -30.0), point(-30.0, 0.0), point(0.0, 30.0)]
+  expect not leaves_hub_and_rim(each(square, diamond), gear_with(40, 4.0), Sizes {}, blade: 0.3)
+}
+
 test "cutouts pass the check for any gear and sizes" (teeth: Teeth, sizes: Sizes) {
   lines = cutouts(gear_with(teeth, sizes.module), sizes, each(0.0, sizes.blade))
   expect lines.is_empty() or lines.size == sizes.spokes
