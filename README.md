@@ -53,6 +53,7 @@ If one of the last two ever failed, that would be a bug, and the program would s
 
 **Proved.**
 - An accepted pair's parts have the kinds, tooth counts and module that were requested, and a ring or a rack is given the requested rim.
+- Each part of an accepted pair is given flanks that go down as far as its mate's tips come. That the outline follows them, and that the spacing and the teeth's width give the requested play, is only tested.
 - Each gear of an accepted pair is shifted far enough that a 20° rack wouldn't undercut it. The shift that's worked out is the least that does that, and is 0 from 18 teeth up. That the outline follows the shift is only tested.
 - The band that cutouts come from leaves the chosen thickness at the hub and the rim, and at most 0.02 mm more.
 - If any pair is rejected, no drawing is printed or saved, and the exit code is 1. The same goes for a pair that can't be read, with 2. Once the command line is read, the exit code is only 0 if the drawing was written, and it's 3 if the write returns an error. A closed pipe on standard output ends the program before that, which is only tested.

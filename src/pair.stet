@@ -15,6 +15,10 @@ pub type Pair {
   // With these very teeth, set this far apart, the next takes over before the last one lets go.
   claim contact_ratio(@gear, @mate, @spread) >= 1.0
 
+  // That ratio takes it for granted that each part's flanks go down as far as the other's tips
+  // come.
+  claim not (@gear.reach > @spread - @mate.tip) and not (@mate.reach > @spread - @gear.tip)
+
   // Each part is what was asked for.
   claim @gear.form.kind is :gear and @gear.form.teeth == @request.teeth
   claim @mate.form.kind == @request.mate and @mate.form.teeth == @request.mate_teeth
