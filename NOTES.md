@@ -1,9 +1,10 @@
 # Notes
 
 ## Open questions about the spec
-- **What is "blade width"?** It's taken as the width of the cut that the blade leaves, its kerf, and not the blade's depth from teeth to back. A template's line runs half of that width out in the waste, so sawing down the middle of the line leaves the right shape. A width of 0 draws the finished edge, for someone who saws in the waste, up to the middle of the line.
+- **What is "blade width"?** It's taken as the width of the cut that the blade leaves, its kerf, and not the blade's depth from teeth to back. A template's line runs half of that width out in the waste, so sawing down the middle of the line leaves the right shape. A width of 0 draws the finished edge, for someone who saws in the waste, up to the middle of the line. The risk is that blade packets call the depth "width": someone who types 1 for a blade that cuts 0.3 mm loses 1.5 mm of play, and the gears jam. The alternative is to have `--blade` only limit how tight a turn may be, and add a `--kerf`.
 - **What is "tooth size"?** It's taken as the module in millimeters: the pitch diameter divided by the tooth count.
 - **What is "play"?** It's taken as how far one gear can move along its rolling circle while the other is held still.
+- **Should a ring keep a mark of its center?** Its gear's axle is measured from the ring's center, whose crosshairs fall out with the waste. The alternative is four marks on the rim, which would let the center be found again.
 
 ## Rules that must always hold
 1. Every outline is one closed path, which never crosses itself, with exactly the number of teeth that I asked for.
