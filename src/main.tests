@@ -43,6 +43,20 @@ test "a rack under a shifted gear isn't said to be shortened" with scenarios {
   })
 }
 
+test "a shift that rounds to nothing is given as less than 0.01 mm" with scenarios {
+  with_tool(() => {
+    (module, shift) = each(("0.5", "less than 0.01 mm"), ("1", "0.01 mm"))
+    result = run_command("17:40,module={module},axle=1,play=0.05,blade=0.1 -o plan.svg")
+    remark = "The 17-tooth gear is shifted out {shift} to avoid undercut."
+    expect result.exit_code == 0 and result.stdout == ""
+    expect result.stderr.contains(remark)
+
+    page = read_file("plan.svg") else panic("expected a drawing")
+    expect printout.with_role(page, "heading")[0].texts.has(remark)
+    expect printout.with_role(page, "undercut")[0].texts.has("Shifted out {shift}")
+  })
+}
+
 test "every pair that won't run is rejected, with its reason" with scenarios {
   with_tool(() => {
     result = run_command("6:6 20:40 30:ring33 20:40,blade=5 20:40,play=9 8:20,axle=30")
