@@ -1,5 +1,7 @@
 import ./pair
+import ./printout
 import ./request
+import ./sheet
 
 fn designed(text: Str) -> Pair { pair.design(request.parse(text, Sizes {})) }
 
@@ -27,4 +29,26 @@ test "the blade and the axle that a rejection suggests are accepted" {
   }
 
   panic("a size of 1,000 mm was accepted")
+}
+
+// Whether some words start with a length that's true of `length`. Only nothing may be called 0.
+fn is_true_of(words: Str, length: F64) -> Bool {
+  if words.starts_with("less than 0.01 mm") { return 0.0 < length < 0.005 }
+  said = words.cut_text(" mm").0.to_float() else return false
+  said.is_near(length, 0.005) and (said > 0.0) == (length > 0.0)
+}
+
+test "every shift that's given is true, at any scale and wherever it's given" {
+  teeth = each(7, 16, 17)
+  module = each(0.1, 0.5, 0.87, 0.88, 1.7, 4.0)
+  counts = each("{teeth}:20", "20:{teeth}", "{teeth}:ring30", "{teeth}:rack3")
+  accepted = designed("{counts},module={module},axle=0.1,play=0,blade=0")
+  shift = max(accepted.gear.form.shift, accepted.mate.form.shift)
+
+  on_page = printout.figures(sheet.svg([accepted])).flat_map(figure => figure.texts)
+  given = ([summary(accepted)] + on_page).filter_map(
+    text => text.lower_ascii().cut_text("shifted out ").1.map(rest => "{rest}")
+  )
+  expect given.size == 3
+  for words in given { expect is_true_of(words, shift) }
 }
