@@ -100,7 +100,7 @@ pub fn draw(gear: Part) -> Figure? {
 
   below = figure.bounds().low.y - 4.0
   figure.add(:text(:label, point(-apart, below), "Unshifted: undercut in red"))
-  figure.add(:text(:label, point(apart, below), "Shifted out {words.mm(gear.form.shift)}"))
+  figure.add(:text(:label, point(apart, below), "Shifted out {words.shift(gear)}"))
   figure.add_below(:detail, 0.0, "A tooth of the {words.part_name(gear)}, not to scale.")
   figure.add_below(:detail, 0.0, "The dashes are the path of a rack's tip, the worst case.")
   figure

@@ -9,6 +9,12 @@ const comfortable_contact = 1.1
 
 pub fn mm(length: F64) -> Text { "{length.to_fixed(2)} mm" }
 
+// How far a gear is shifted, which mustn't sound as if it weren't.
+pub fn shift(gear: Part) -> Text {
+  rounded = mm(gear.form.shift)
+  if rounded == "0.00 mm" { "less than 0.01 mm" } else { rounded }
+}
+
 // For limits, where rounding up would make a number that fails look like one that passes.
 fn rounded_down(number: F64) -> Text { ((number * 100.0).floor() / 100.0).to_fixed(2) }
 
@@ -59,7 +65,7 @@ pub fn remarks(pair: Pair) -> List<Text> {
   var lines = List<Text>()
   for part in pair.distinct_parts() {
     if part.form.shift > 0.0 {
-      lines.push("The {part_name(part)} is shifted out {mm(part.form.shift)} to avoid undercut.")
+      lines.push("The {part_name(part)} is shifted out {shift(part)} to avoid undercut.")
     }
 
     // Less than this would print as 0.00.
