@@ -3,6 +3,7 @@
 `gears` draws full-size templates for wooden involute gears, ring gears and racks, to glue on a board and cut with a scroll saw. For each pair, the SVG has:
 
 - a template for each part, with spokes and an axle hole where they belong
+- on a ring's template, four dashed blue marks across the rim. Don't saw them. Once the middle has fallen out, join opposite marks to find the center.
 - for a gear under 18 teeth, a close-up of where it would be undercut, beside the shifted tooth that you get instead
 - the pair in mesh, with the distance to drill the axles at
 
@@ -64,6 +65,7 @@ If one of the last two ever failed, that would be a bug, and the program would s
 - A ring is rejected as too small just when the corners of its gear's tips would scrape it.
 - Each outline is one closed path that doesn't cross itself, and no sawn tooth is cut in under its flanks.
 - The sawn wood has its hub, rim and spokes, its axle hole is on its center, and two racks butt together.
+- A sawn ring keeps all four marks, lines through opposite ones cross at its center, and none is painted over a saw line.
 - The ruler, the templates' labels and the dimensions agree with what's drawn.
 - Every pair is on the page at full size, no figure covers another, and no template's line is painted over. The width of text is estimated, since the viewer chooses the font.
 - Flanks follow an unwinding string, and shifts and distances match gear handbooks.

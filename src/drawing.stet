@@ -5,6 +5,9 @@ import ./plane { Loop, Point, point }
 pub table Ink | role: Str  | stroke: Str | width: F64 | fill: Str | dashes: Str {
   saw         | "saw"      | "#000000"   | 0.2        | "#fbf3e2" | "none"
   saw_hole    | "saw"      | "#000000"   | 0.2        | "#ffffff" | "none"
+  saw_clear   | "saw"      | "#000000"   | 0.2        | "none"    | "none"
+  tint        | "tint"     | "none"      | 0.0        | "#fbf3e2" | "none"
+  rim_mark    | "mark"     | "#17569e"   | 0.25       | "none"    | "0.6 0.3"
   light_wood  | "finished" | "#5b3d1a"   | 0.2        | "#f0d5a0" | "none"
   dark_wood   | "finished" | "#5b3d1a"   | 0.2        | "#d3a56c" | "none"
   opening     | "finished" | "#5b3d1a"   | 0.2        | "#ffffff" | "none"

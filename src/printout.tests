@@ -10,7 +10,14 @@ pub data Outline { role: Text, points: Loop }
 pub data Line { role: Text, points: List<Point> }
 
 // How a shape is painted. A circle's points go around it.
-pub data Paint { stroke: Text, width: F64, is_filled: Bool, points: List<Point> }
+pub data Paint {
+  role: Text,
+  stroke: Text,
+  width: F64,
+  is_dashed: Bool,
+  is_filled: Bool,
+  points: List<Point>,
+}
 
 // A figure. Its shapes are measured from its `origin` on the page, and y points up in both.
 pub data Drawn {
@@ -94,7 +101,15 @@ fn Drawn.add(edit self, tag: Str) {
   }
 
   width = number(attribute(tag, "stroke-width"))
-  @paints.push(Paint { stroke: attribute(tag, "stroke"), width, is_filled, points })
+  is_dashed = attribute(tag, "stroke-dasharray") != "none"
+  @paints.push(Paint {
+    role,
+    stroke: attribute(tag, "stroke"),
+    width,
+    is_dashed,
+    is_filled,
+    points,
+  })
 }
 
 pub fn figures(svg: Str) -> List<Drawn> {
@@ -113,6 +128,11 @@ pub fn figures(svg: Str) -> List<Drawn> {
 
 pub fn with_role(svg: Str, role: Str) -> List<Drawn> {
   figures(svg).filter(figure => figure.role.starts_with(role))
+}
+
+// The points of each of a figure's open lines that has this role.
+pub fn Drawn.strokes(self, role: Str) -> List<List<Point>> {
+  @lines.filter(line => line.role == role).map(line => line.points)
 }
 
 // The bottom left and top right corners of all that a figure puts on the page.

@@ -49,9 +49,36 @@ test "nothing on a template or a meshed view is painted over" {
   }
 }
 
-test "a template's lines are black, and fine enough to saw down the middle of" {
+test "a template's lines are fine, and solid black unless they're a ring's marks" {
   for template in printout.with_role(drawn("16:{each(Kind.all).name}37"), "template") {
-    expect template.paints.all(paint => paint.stroke == "#000000" and 0.1 <= paint.width <= 0.25)
+    for paint in template.paints {
+      match paint.role {
+        "tint" => expect paint.stroke == "none"
+
+        // The dashes set a mark apart even if it's printed without color.
+        "mark" => expect paint.stroke == "#17569e" and paint.is_dashed
+        else => expect paint.stroke == "#000000" and not paint.is_dashed
+      }
+
+      if paint.role != "tint" { expect 0.1 <= paint.width <= 0.25 }
+    }
+  }
+}
+
+test "a ring's saw lines are painted over its marks, and never under them" {
+  ring = printout.with_role(drawn("10:ring40,blade={each(0.0, 0.1, 0.3)}"), "template ring")[0]
+  expect ring.paints.map(paint => paint.role).join(" ")
+    == "tint mark mark mark mark saw saw drill drill"
+}
+
+test "only a ring's template has marks, and says how to use them" {
+  for figure in printout.figures(drawn("16:{each(Kind.all).name}37")) {
+    is_ring = figure.role == "template ring"
+    expect figure.strokes("mark").size == if is_ring { 4 } else { 0 }
+    expect figure.texts.any(text => text.contains("marks")) == is_ring
+    if is_ring {
+      expect figure.texts[2..] == ["Join opposite marks to find the center."]
+    }
   }
 }
 
@@ -147,7 +174,8 @@ test "templates are full size, plus half the blade" {
 test "a ring keeps its rim once it's sawn" {
   ring = printout.with_role(drawn("12:ring48,blade=1,rim=11"), "template ring")[0]
   roots = ring.outlines[0].points.map(at => at.length()).max() else panic("expected points")
-  expect (ring.circles[0].radius - roots - 1.0).is_near(11.0, 0.002)
+  outside = ring.circles.first_where(circle => circle.role == "saw") else panic("expected a circle")
+  expect (outside.radius - roots - 1.0).is_near(11.0, 0.002)
 }
 
 // The least wood that's left once the blade has been down the middle of every line.

@@ -6,6 +6,16 @@ import ./request { Sizes }
 import ./spokes
 import ./words
 
+// Four marks for finding a ring's center once its crosshairs have fallen out. They start at the
+// roots, so they're on wood whether they meet a tooth or a gap.
+fn add_rim_marks(edit figure: Figure, ring: Part) {
+  roots = ring.radius_at(ring.root())
+  outside = ring.radius_at(ring.back())
+  for outward in [point(0.0, 1.0), point(0.0, -1.0), point(-1.0, 0.0), point(1.0, 0.0)] {
+    figure.add(:line(:rim_mark, [outward * roots, outward * outside]))
+  }
+}
+
 pub fn draw(part: Part, sizes: Sizes) -> Figure {
   center = point(0.0, 0.0)
   outline = part.outline(sizes.blade)
@@ -24,7 +34,12 @@ pub fn draw(part: Part, sizes: Sizes) -> Figure {
     }
     :ring => {
       outside = part.radius_at(part.back())
-      figure.add(:circle(:saw, center, outside + sizes.blade / 2.0))
+      saw_radius = outside + sizes.blade / 2.0
+
+      // With a fine blade, the marks reach the ink of the saw lines, so those go on top.
+      figure.add(:circle(:tint, center, saw_radius))
+      add_rim_marks(edit figure, part)
+      figure.add(:circle(:saw_clear, center, saw_radius))
       figure.add(:outline(:saw_hole, outline))
       figure.add_center_mark(center, 4.0)
       detail = "{words.mm(2.0 * outside)} across"
@@ -40,5 +55,9 @@ pub fn draw(part: Part, sizes: Sizes) -> Figure {
   middle = (bounds.low.x + bounds.high.x) / 2.0
   figure.add_below(:label, middle, words.part_name(part))
   figure.add_below(:detail, middle, detail)
+  if part.form.kind is :ring {
+    figure.add_below(:detail, middle, "Join opposite marks to find the center.")
+  }
+
   figure
 }

@@ -51,6 +51,47 @@ test "a sawn ring has its rim, and is as large as its label says" {
   expect numbers_in(texts[1])[0].is_near(2.0 * ring.outside, label_slop)
 }
 
+test "a ring's marks cross its finished rim, on the lines of its crosshairs" {
+  (text, roots, outside) = each(("10:ring40", 86.46, 94.46), ("10:ring41,rim=3", 88.46, 91.46))
+  (_, ring) = workshop.pieces(drawn(text), 0.3)
+  sides = [point(0.0, 1.0), point(0.0, -1.0), point(-1.0, 0.0), point(1.0, 0.0)]
+  expect ring.marks.size == 4
+  for at, mark in ring.marks {
+    [from, to] = mark else panic("expected a straight line")
+    expect (from - sides[at] * roots).length() <= label_slop
+    expect (to - sides[at] * outside).length() <= label_slop
+  }
+}
+
+// Where the line through two points crosses the line through two others.
+fn crossing(one: (Point, Point), other: (Point, Point)) -> Point {
+  along = other.1 - other.0
+  one.0.mix(one.1, (other.0 - one.0).cross(along) / (one.1 - one.0).cross(along))
+}
+
+// Four tooth counts in a row put the marks on teeth, in gaps and on flanks.
+test "a sawn ring keeps all four marks, and they lead back to its center" {
+  (teeth, module, blade, rim) =
+    each((10, 4.0, 0.3, 8.0), (20, 4.0, 0.0, 0.1), (7, 9.0, 2.0, 0.5), (18, 0.5, 0.1, 30.0))
+  sizes = "module={module},blade={blade},rim={rim},play=0.1,axle=1"
+  (_, ring) = workshop.pieces(drawn("{teeth}:ring{each(40..44)},{sizes}"), blade)
+  for mark in ring.marks {
+    expect mark[0].length().is_near(ring.roots(), slop)
+    expect mark[1].length().is_near(ring.outside, slop)
+    for at in plane.spread(0.0, 1.0, 10).map(share => mark[0].mix(mark[1], share)) {
+      expect not measure.encloses(ring.edge, at) or measure.distance_to(ring.edge, at) <= slop
+    }
+  }
+
+  // The true center is the one that the teeth are evenly set around.
+  [above, below, left, right] = ring.marks else panic("expected four marks")
+  center = point(ring.edge.sum(at => at.x), ring.edge.sum(at => at.y)) / F64(ring.edge.size)
+  for end in 0..2 {
+    found = crossing((above[end], below[end]), (left[end], right[end]))
+    expect (found - center).length() <= 0.001
+  }
+}
+
 test "a sawn rack has its rim, and is as large as its label says" {
   blade = each(0.0, 0.3, 2.0)
   rim = each(0.5, 11.0)

@@ -14,6 +14,7 @@ pub data Piece {
   edge: Loop,
   cutouts: List<Loop> = [],
   outside: F64 = 0.0,  // The radius of a ring's outside.
+  marks: List<List<Point>> = [],
 }
 
 fn is_counterclockwise(path: [Point]) -> Bool {
@@ -47,7 +48,7 @@ pub fn saw(line: [Point], blade: F64, is_hole: Bool) -> Loop {
 
 // Where a punch is set: the place where the two crosshairs meet.
 fn punch_mark(template: Drawn) -> Point {
-  [level, upright] = template.lines.map(line => line.points) else panic("expected crosshairs")
+  [level, upright] = template.strokes("drill") else panic("expected crosshairs")
   mark = point(upright[0].x, level[0].y)
   expect level[0].x < mark.x < level[1].x and level[1].y == mark.y
   expect upright[0].y < mark.y < upright[1].y and upright[1].x == mark.x
@@ -85,7 +86,7 @@ fn cut_out(template: Drawn, advice: Str, real_blade: F64) -> Piece {
 
   // A gear's hole and a ring's outside are centered on the crosshairs.
   center = punch_mark(template)
-  [circle] = template.circles else panic("expected one circle")
+  [circle] = template.circles.filter(each => each.role != "tint") else panic("expected one circle")
   expect circle.center() == center
   expect circle.role == if kind is :gear { "drill" } else { "saw" }
   Piece {
@@ -95,6 +96,7 @@ fn cut_out(template: Drawn, advice: Str, real_blade: F64) -> Piece {
       cutout => measured_from(center, saw(cutout.points, blade, is_hole: true))
     ),
     outside: if kind is :ring { circle.radius - blade / 2.0 } else { 0.0 },
+    marks: template.strokes("mark").map(mark => measured_from(center, mark)),
   }
 }
 
