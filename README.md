@@ -21,12 +21,14 @@ A pair is two tooth counts: `12:36` for two gears, `10:ring40` for a gear inside
 |-|-|-|
 | `--module` | 4 | Tooth size: the pitch diameter for each tooth. Teeth are 3.14 modules apart. |
 | `--play` | 0.4 | How far one gear can move while the other is held. |
-| `--blade` | 0.3 | The width of the blade's cut. Saw down the middle of the line. With 0, the middle of the line is the finished edge, so saw in the waste up to there. |
+| `--blade` | 0.3 | The width of the slot that the blade leaves, and not the blade's depth. Saw down the middle of the line. With 0, the middle of the line is the finished edge, so saw in the waste up to there. |
 | `--axle` | 6 | The diameter of the axle holes. |
 | `--hub` | 8 | The wood that cutouts leave around the axle hole. |
 | `--rim` | 8 | The wood behind the roots of the teeth, on rings and racks too. |
 | `--spokes` | 5 | How many spokes, or 0 for solid gears. |
 | `--spoke-width` | 8 | The width of each spoke. |
+
+Blade packets use "width" for the depth from teeth to back, and that number gives gears that jam. So measure a test cut. If a pair's blade is over 0.6 mm, it's still drawn, but its summary and its heading end with a warning.
 
 The drawing goes to standard output, or to the file after `-o`. A summary goes to standard error:
 

@@ -14,17 +14,19 @@ type PairTexts = List<Text> where it.size > 0
 // Draws full-size templates for wooden gears, as SVG. All lengths are in millimeters.
 //
 // A PAIR is two tooth counts: 12:36 for two gears, 12:ring48 for a gear inside a ring, or 12:rack20
-// for a gear on a rack. It can have its own sizes, as in 12:36,module=5,play=0.2,blade=1.
+// for a gear on a rack. It can have its own sizes, as in 12:36,module=5,play=0.2,blade=0.4.
 data Options {
   pairs: PairTexts,
-  out: cli.File?,  // save the drawing here, instead of printing it
+  out: cli.File?,                 // save the drawing here, instead of printing it
   module: Module = usual.module,  // tooth size: the pitch diameter for each tooth
-  play: Allowance = usual.play,  // how far one gear can move while the other is held
-  blade: Allowance = usual.blade,  // the width of the blade's cut, or 0 to draw the finished edge
-  axle: Thickness = usual.axle,  // the diameter of the axle holes
-  hub: Thickness = usual.hub,  // the wood to leave around the axle hole
-  rim: Thickness = usual.rim,  // the wood to leave behind the teeth
-  spokes: Spokes = usual.spokes,  // how many spokes, or 0 for solid gears
+  play: Allowance = usual.play,   // how far one gear can move while the other is held
+  // the width of the slot that the blade leaves, and not the blade's depth,
+  // or 0 to draw the finished edge
+  blade: Allowance = usual.blade,
+  axle: Thickness = usual.axle,                // the diameter of the axle holes
+  hub: Thickness = usual.hub,                  // the wood to leave around the axle hole
+  rim: Thickness = usual.rim,                  // the wood to leave behind the teeth
+  spokes: Spokes = usual.spokes,               // how many spokes, or 0 for solid gears
   spoke_width: Thickness = usual.spoke_width,  // the width of each spoke
 }
 

@@ -57,6 +57,48 @@ test "a shift that rounds to nothing is given as less than 0.01 mm" with scenari
   })
 }
 
+fn wide_cut(blade: Str) -> Text {
+  "Careful: {blade} mm is a wide cut. Give the width of a test cut, not the blade's depth."
+}
+
+test "a blade over 0.6 mm is drawn, and its summary and heading end with a warning" with scenarios {
+  with_tool(() => {
+    // The 7:8 pair has other warnings too.
+    counts = each("14:rack12", "10:ring40", "20:40", "7:8,play=0.2")
+    (typed, written) = each(("1", "1"), ("0.6000001", "0.6000001"), ("1.250", "1.25"))
+    result = run_command("{counts} --blade {typed} -o plan.svg")
+    expect result.exit_code == 0 and result.stdout == ""
+    expect result.stderr.contains("blade {written} mm)")
+    expect result.stderr.ends_with("\n  {wide_cut(written)}\n")
+
+    page = read_file("plan.svg") else panic("expected a drawing")
+    expect printout.with_role(page, "heading")[0].texts.last() == wide_cut(written)
+  })
+}
+
+test "a pair with a blade of 0.6 mm or less isn't warned, whatever the others have" with scenarios {
+  with_tool(() => {
+    result = run_command("12:36,blade={each("0", "0.3", "0.6")} 20:40 --blade 0.61 -o plan.svg")
+    expect result.exit_code == 0 and result.stdout == ""
+    expect result.stderr.count("wide cut") == 1 and result.stderr.ends_with("{wide_cut("0.61")}\n")
+
+    page = read_file("plan.svg") else panic("expected a drawing")
+    expect page.count("wide cut") == 1
+    expect printout.with_role(page, "heading")[1].texts.last() == wide_cut("0.61")
+  })
+}
+
+test "the help says what a blade's width is, and its example gets no warning" with scenarios {
+  with_tool(() => {
+    help = run_command("--help").stdout
+    expect help.contains("the width of the slot that the blade leaves, and not the blade's depth")
+
+    example = help.words().first_where(word => word.contains("blade=")) else panic("no example")
+    result = run_command(example.trim_suffix("."))
+    expect result.exit_code == 0 and not result.stderr.contains("wide cut")
+  })
+}
+
 test "every pair that won't run is rejected, with its reason" with scenarios {
   with_tool(() => {
     result = run_command("6:6 20:40 30:ring33 20:40,blade=5 20:40,play=9 8:20,axle=30")

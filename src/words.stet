@@ -7,6 +7,9 @@ import ./spokes
 // Below this contact ratio, a small slip of the saw is enough to make a tooth let go early.
 const comfortable_contact = 1.1
 
+// A blade that's said to be wider than this may have been given by its depth from teeth to back.
+const widest_usual_cut = 0.6
+
 pub fn mm(length: F64) -> Text { "{length.to_fixed(2)} mm" }
 
 // How far a gear is shifted, which mustn't sound as if it weren't.
@@ -81,6 +84,13 @@ pub fn remarks(pair: Pair) -> List<Text> {
 
   if pair.contact() < comfortable_contact {
     lines.push("Careful: the teeth only just hand over, so saw and drill exactly.")
+  }
+
+  blade = pair.request.sizes.blade
+  if blade > widest_usual_cut {
+    lines.push(
+      "Careful: {blade} mm is a wide cut. Give the width of a test cut, not the blade's depth."
+    )
   }
 
   lines
