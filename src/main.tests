@@ -114,6 +114,18 @@ test "every pair that won't run is rejected, with its reason" with scenarios {
   })
 }
 
+test "the limit on an axle is the same either way round" with scenarios {
+  with_tool(() => {
+    counts = each("36:12", "12:36")
+    fits = run_command("{counts},axle=35 -o plan.svg")
+    expect fits.exit_code == 0 and fits.stderr.contains("only 1.59 mm around its axle.")
+
+    too_wide = run_command("{counts},axle=42 -o plan.svg")
+    expect too_wide.exit_code == 1 and too_wide.stdout == ""
+    expect too_wide.stderr.contains("well under 38.17 mm")
+  })
+}
+
 test "the drawing is printed, or saved by --out" with scenarios {
   with_tool(() => {
     printed = run_command("9:14").stdout

@@ -1,6 +1,8 @@
 import ./form { Kind, Teeth }
 import ./plane { Point, point }
+import ./printout
 import ./request { Sizes }
+import ./workshop { slop }
 
 fn ask(teeth: Teeth, mate: Kind, mate_teeth: Teeth, sizes: Sizes = Sizes {}) -> Pair {
   design(Request { teeth, mate, mate_teeth, sizes })
@@ -32,6 +34,21 @@ expect ask(20, :gear, 40, Sizes { play: 1000.0 }) fails :too_much_play
 expect ask(20, :gear, 40, Sizes { blade: 5.0 }) fails :blade_too_wide(_)
 expect ask(40, :gear, 10, Sizes { axle: 35.0 }) fails :axle_too_wide(_)
 expect ask(30, :ring, each(3, 29, 30, 31, 32, 35)) fails :ring_too_small
+
+test "an axle is accepted right up to the sawn roots, whichever gear comes first" {
+  counts = each("36:12", "12:36", "9:7", "7:9", "21:20", "15:15", "12:ring40", "30:rack3")
+  (first, second) = workshop.pieces(printout.drawn(counts), 0.3)
+  roots = 2.0
+    * if second.kind is :gear { min(first.roots(), second.roots()) } else { first.roots() }
+  expect printout.drawn("{counts},axle={roots - 2.0 * slop}") succeeds
+
+  _ = printout.drawn("{counts},axle={roots + 2.0 * slop}") catch :axle_too_wide(widest) {
+    expect widest.is_near(roots, 2.0 * slop)
+    return
+  }
+
+  panic("an axle that cuts through the roots was accepted")
+}
 
 // Where a corner of a gear's tip is after the gear turns, as the ring sees it. The tooth starts in
 // the middle of a gap, on the y axis.
