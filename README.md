@@ -58,6 +58,8 @@ If one of the last two ever failed, that would be a bug, and the program would s
 - An accepted pair's parts have the kinds, tooth counts and module that were requested, and a ring or a rack is given the requested rim. Reading the request from the command line, and drawing that rim, are only tested.
 - Each part of an accepted pair is given flanks that go down as far as its mate's tips come. That the outline follows them, and that the spacing and the teeth's width give the requested play, is only tested.
 - Each gear of an accepted pair is shifted far enough that a 20° rack wouldn't undercut it. The shift that's worked out is the least that does that, and is 0 from 18 teeth up. That a pair uses no more than that, and that the outline follows the shift, are only tested.
+- A rejection never blames the axle if its hole is inside the roots of each of the pair's gears, whichever comes first. Finding the roots, and the limit that a rejection gives, are only tested.
+- A pair whose blade is over 0.6 mm is given a heading that ends with the warning. The number in it, its place on the page and in the summary, and that other pairs get none are only tested.
 - The band that cutouts come from leaves the chosen thickness at the hub and the rim, and at most 0.02 mm more.
 - If any pair is rejected, no drawing is printed or saved, and the exit code is 1. The same goes for a pair that can't be read, with 2. Once the command line is read, the exit code is only 0 if the drawing was written, and it's 3 if the write returns an error. A closed pipe on standard output ends the program before that, which is only tested.
 
@@ -65,10 +67,11 @@ If one of the last two ever failed, that would be a bug, and the program would s
 - The sawn parts are put on axles at their crosshairs, as far apart as the drawing says, and turned. With the requested play taken up either way, they touch and don't overlap at each position that's tried, to within 0.008 mm. So do the outlines before they're printed, to within 0.005 mm.
 - The sawn teeth have the contact ratio that was worked out, and a pair is accepted right up to where it falls to 1.
 - A ring is rejected as too small just when the corners of its gear's tips would scrape it.
-- Each outline is one closed path that doesn't cross itself, and no sawn tooth is cut in under its flanks.
+- An axle is accepted right up to the sawn roots, and rejected beyond them.
+- Each part's outline is one closed path that doesn't cross itself, and no sawn tooth is cut in under its flanks.
 - The sawn wood has its hub, rim and spokes, its axle hole is on its center, and two racks butt together.
 - A sawn ring keeps all four marks, lines through opposite ones cross at its center, and none is painted over a saw line.
-- The ruler, the templates' labels and the dimensions agree with what's drawn.
+- The ruler, the templates' labels and the dimensions agree with what's drawn, and a shift is never given as 0.00 mm.
 - Every pair is on the page at full size, no figure covers another, and no template's line is painted over. The width of text is estimated, since the viewer chooses the font.
 - Flanks follow an unwinding string, and shifts and distances match gear handbooks.
 - A rack's tip cuts into an unshifted small gear, and misses the shifted one.

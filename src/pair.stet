@@ -105,8 +105,24 @@ fn tips_collide(gear: Part, ring: Part) -> Bool {
   not (gear_turn * F64(gear.form.teeth) >= ring_turn * F64(ring.form.teeth))
 }
 
+spec fn misses_roots(axle: F64, part: Part) -> Bool {
+  part.form.kind is not :gear or axle < 2.0 * part.radius_at(part.root())
+}
+
 // Each comparison is written so that a NaN would reject the pair.
 fn check_fit(gear: Part, mate: Part, sizes: request.Sizes) {
+  // An axle that misses the roots of both gears is never the reason for a rejection.
+  claim if gear.form.kind is :gear
+      and misses_roots(sizes.axle, gear)
+      and misses_roots(sizes.axle, mate) {
+    never fails Rejection.axle_too_wide(_)
+  }
+
+  // Pair's claim about the blade takes a long search without this.
+  claim if succeeds {
+    sizes.blade < gear.widest_blade() and sizes.blade < mate.widest_blade()
+  }
+
   if mate.form.kind is :ring and tips_collide(gear, mate) { fail Rejection.ring_too_small }
 
   widest_blade = min(gear.widest_blade(), mate.widest_blade())
@@ -122,6 +138,12 @@ fn check_fit(gear: Part, mate: Part, sizes: request.Sizes) {
 
 pub fn design(request: Request) -> Pair {
   claim if succeeds { identical(result.request, request) }
+
+  // Only `check_fit` can blame the axle, and it's asked about the axle that was requested.
+  claim if fails Rejection.axle_too_wide(_) { check_fit failed Rejection.axle_too_wide(_) }
+  claim before check_fit(gear, _, sizes) {
+    gear.form.kind is :gear and sizes.axle == request.sizes.axle
+  }
 
   sizes = request.sizes
   module = sizes.module

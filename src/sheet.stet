@@ -21,7 +21,13 @@ fn ruler() -> Figure {
   figure
 }
 
+spec fn ends_with_blade_warning(figure: Figure) -> Bool {
+  figure.shapes.last() is some(:text(_, _, line)) and words.warns_of_blade(line)
+}
+
 fn heading(pair: Pair) -> Figure {
+  claim if pair.request.sizes.blade > 0.6 { ends_with_blade_warning(result) }
+
   var figure = Figure { role: "heading" }
   figure.add_below(:heading, 0.0, "{words.part_name(pair.gear)} and {words.part_name(pair.mate)}")
   figure.add_below(:note, 0.0, "Sizes: {words.sizes(pair)}. {words.sawing(pair)}")
@@ -42,6 +48,15 @@ fn templates(pair: Pair) -> List<Figure> {
 }
 
 pub fn svg(pairs: [Pair]) -> Text {
+  // Nothing is laid out without a warning at the head of each pair whose blade is over 0.6 mm.
+  claim before layout.svg(rows) {
+    rows.size == 1 + 3 * pairs.size and every at, pair in pairs {
+      if pair.request.sizes.blade > 0.6 {
+        rows[1 + 3 * at] is [head] and ends_with_blade_warning(head)
+      }
+    }
+  }
+
   var rows: List<List<Figure>> = [[ruler()]]
   for pair in pairs {
     rows.push([heading(pair)])

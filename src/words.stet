@@ -63,8 +63,14 @@ fn remark_on_body(gear: Part, chosen: Sizes) -> Text? {
   "The {part_name(gear)} is solid, as it has no room for {chosen.spokes} spokes."
 }
 
+pub spec fn warns_of_blade(line: Str) -> Bool {
+  line.ends_with(" mm is a wide cut. Give the width of a test cut, not the blade's depth.")
+}
+
 // What was changed from the standard shape, and what to be careful of.
 pub fn remarks(pair: Pair) -> List<Text> {
+  claim if pair.request.sizes.blade > 0.6 { result.last() is some(line) and warns_of_blade(line) }
+
   var lines = List<Text>()
   for part in pair.distinct_parts() {
     if part.form.shift > 0.0 {
