@@ -57,6 +57,18 @@ test "a shift that rounds to nothing is given as less than 0.01 mm" with scenari
   })
 }
 
+test "a ring whose center is measured from has marks to find it by" with scenarios {
+  with_tool(() => {
+    (text, distance) = each(("10:ring40", "60.00"), ("10:ring41,rim=3", "62.00"))
+    result = run_command("{text} -o plan.svg")
+    expect result.exit_code == 0 and result.stdout == ""
+    expect result.stderr.contains("{distance} mm from the ring's center.")
+
+    page = read_file("plan.svg") else panic("expected a drawing")
+    expect printout.with_role(page, "template ring")[0].strokes("mark").size == 4
+  })
+}
+
 fn wide_cut(blade: Str) -> Text {
   "Careful: {blade} mm is a wide cut. Give the width of a test cut, not the blade's depth."
 }
