@@ -10,6 +10,9 @@
 7. When I've sawn a ring out, all four marks are on the wood that I keep, and lines through opposite marks cross at its true center.
 8. I'm never given a drawing for a blade over 0.6 mm without the warning.
 9. An axle that misses the roots of both gears is never the reason for a rejection.
+10. Pages joined on their crosses give exactly the template of the single sheet: full size, with no line lost or moved.
+11. A template that can fit on one page is never split.
+12. Nothing is printed in a margin, and every page has its ruler.
 
 ## Other rules that a user would notice
 - Tooth size is the module in millimeters: the pitch diameter divided by the tooth count.
@@ -33,3 +36,12 @@
 - A rack starts and ends in the middle of a gap, so two can be butted together. Its axle distance is measured from its back edge.
 - The first of a pair is always a plain gear.
 - Tooth counts go from 3 to 10,000, modules from 0.1 to 100 mm, spokes up to 100, and other lengths up to 1,000 mm. The axle, hub, rim and spoke width are at least 0.1 mm.
+- With `--paper`, a page has a 10 mm margin, and inside that a 15 mm footer with the ruler, the page's number, and the pair's place and counts. The rest is the window.
+- A template is measured over the middle of its saw lines, to 0.001 mm. If it fills the window, the ink that would spill into the margin is left off.
+- A template is turned a quarter turn only if that saves pages. Its captions go under it, or if there's no room there, where they're clear of its lines, which may be on the wood.
+- Each pair starts a new page with its heading. Each figure goes on the first of the pair's pages that has room for it, and split templates come after those pages.
+- A split template gets every page of its grid, even one that none of its lines cross. Its captions are on the first. Twins are both printed, and share one line in the summary.
+- A split template is set so that the seams miss its center, if its pages have room to spare. Trim lines and crosses are green, and are painted under the template's lines.
+- A meshed view that's too large for the window is shrunk, and never turned. Its words keep their size.
+- A pair is rejected if a template would take over 50 pages. If both would, the rejection names the one that takes more.
+- Pages can't be saved under a name that ends in `.svg`, in either letter case.
