@@ -72,6 +72,23 @@ pub fn Figure.bounds(self) -> Bounds {
 
 pub fn Figure.add(edit self, take shape: Shape) { @shapes.push(shape) }
 
+// Moves every point. Words stay level, and keep their size.
+pub fn Figure.move(edit self, to: fn(Point) -> Point) {
+  for edit shape in @shapes {
+    match edit shape {
+      :outline(_, points) | :line(_, points) => for edit at in points { at = to(at) }
+      :circle(_, at, _) | :text(_, at, _) => at = to(at)
+    }
+  }
+}
+
+pub fn Figure.scale(edit self, factor: F64) {
+  @move(at => at * factor)
+  for edit shape in @shapes {
+    if edit shape is :circle(_, _, radius) { radius *= factor }
+  }
+}
+
 // Adds a line of text under all that's there, with its anchor at `x`.
 pub fn Figure.add_below(edit self, style: Type, x: F64, take words: Text) {
   top = if @shapes.is_empty() { 0.0 } else { @bounds().low.y - 0.8 }

@@ -1,4 +1,4 @@
-// The view of a finished pair on its axles, at full size, with its dimensions.
+// The view of a finished pair on its axles, with its dimensions.
 import math { pi }
 import ./drawing { Figure, Ink }
 import ./pair { Pair }
@@ -87,7 +87,8 @@ fn span(pair: Pair, pose: Pose) -> (Point, Point) {
   }
 }
 
-pub fn draw(pair: Pair) -> Figure {
+// The parts are drawn to `scale`, but the dimensions give their true lengths.
+pub fn draw(pair: Pair, scale: F64 = 1.0) -> Figure {
   (gear, mate) = poses(pair)
   var figure = Figure { role: "meshed" }
   add_part(edit figure, pair.mate, mate, :dark_wood, pair.request.sizes)
@@ -95,21 +96,47 @@ pub fn draw(pair: Pair) -> Figure {
   parts = figure.bounds()
   add_rolling_line(edit figure, pair, pair.mate, mate)
   add_rolling_line(edit figure, pair, pair.gear, gear)
-  if pair.request.mate is :ring { figure.add_center_mark(mate.origin, 4.0) }
+  figure.scale(scale)
+
+  axle = gear.origin * scale
+  center = mate.origin * scale
+  if pair.request.mate is :ring { figure.add_center_mark(center, 4.0) }
 
   distance = words.mm(pair.distance())
   if pair.request.mate is :rack {
-    back = point(0.0, -pair.distance())
-    figure.add_height(gear.origin, back, parts.high.x + standoff, distance)
+    back = point(0.0, -pair.distance()) * scale
+    figure.add_height(axle, back, parts.high.x * scale + standoff, distance)
   } else {
-    figure.add_width(gear.origin, mate.origin, parts.high.y + standoff, distance)
+    figure.add_width(axle, center, parts.high.y * scale + standoff, distance)
   }
 
+  // A shrunk view can be narrower than its width's words, which would cross the lines beside them.
+  is_shrunk = scale < 1.0
   (left, right) = span(pair, mate)
-  figure.add_width(left, right, parts.low.y - standoff, words.mm(right.x - left.x))
+  figure.add_width(
+    left * scale,
+    right * scale,
+    parts.low.y * scale - standoff,
+    words.mm(right.x - left.x),
+    lift: if is_shrunk { -4.0 } else { 1.4 },
+  )
 
-  middle = (left.x + right.x) / 2.0
-  figure.add_below(:label, middle, "In mesh, at full size")
+  middle = (left.x + right.x) / 2.0 * scale
+  label = if is_shrunk { "In mesh, not to scale" } else { "In mesh, at full size" }
+  figure.add_below(:label, middle, label)
   figure.add_below(:detail, middle, words.drilling(pair))
   figure
+}
+
+// The view at full size, or shrunk if that's too large for a page's window.
+pub fn draw_within(pair: Pair, window: Point) -> Figure {
+  var scale = 1.0
+  loop {
+    figure = draw(pair, scale)
+    size = figure.bounds().size()
+    if size.x <= window.x and size.y <= window.y { return figure }
+
+    // The words don't shrink, so this can take a few tries.
+    scale *= 0.99 * min(window.x / size.x, window.y / size.y)
+  }
 }

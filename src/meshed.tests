@@ -1,6 +1,7 @@
 // These tests measure the printed view of a pair, against the wood that its templates give.
 import ./form { Kind }
 import ./measure
+import ./paper { Paper }
 import ./printout { Drawn, drawn, numbers_in }
 import ./workshop { Piece, slop }
 
@@ -84,4 +85,49 @@ test "the rolling circles touch, and are in the ratio of the teeth" {
   reach = mate.radius + if shown.mate.kind is :ring { -gear.radius } else { gear.radius }
   expect mate.center() == shown.datum and reach.is_near((shown.datum - shown.axle).length(), 0.002)
   expect (mate.radius / 37.0).is_near(gear.radius / 16.0, 0.0001)
+}
+
+test "a view is left at full size right up to the size of the window" {
+  pair = printout.designed("16:{each(Kind.all).name}37")
+  full = draw(pair)
+  size = full.bounds().size()
+  expect draw_within(pair, size) == full
+  expect printout.printed(full).texts[2] == "In mesh, at full size"
+
+  smaller = size - each(point(0.01, 0.0), point(0.0, 0.01))
+  expect printout.printed(draw_within(pair, smaller)).texts[2] == "In mesh, not to scale"
+}
+
+test "a shrunk view fills the window, and keeps its shape and its true dimensions" {
+  text = each("8:90", "12:ring90", "14:rack40", "14:rack3,rim=1000", "7:9,module=100")
+  pair = printout.designed(text)
+  window = each(Paper.a4, Paper.tabloid).window()
+  full = printout.printed(draw(pair))
+  shrunk = printout.printed(draw_within(pair, window))
+  (low, high) = shrunk.extent()
+  expect low.x >= -0.001 and high.x <= window.x and low.y >= -window.y and high.y <= 0.001
+  expect high.x > 0.9 * window.x or low.y < -0.9 * window.y
+
+  expect shrunk.texts == [full.texts[0], full.texts[1], "In mesh, not to scale", full.texts[3]]
+  heights = [full, shrunk].map(view => view.text_corners[1].y - view.text_corners[0].y)
+  expect heights[1].is_near(heights[0], 1e-6)
+
+  widths = [full, shrunk].map(view => measure.range(view.outlines[0].points, at => at.x).1)
+  scale = widths[1] / widths[0]
+  for number, outline in full.outlines {
+    for at, place in outline.points {
+      expect (shrunk.outlines[number].points[at] - place * scale).length() < 0.05
+    }
+  }
+
+  for number, circle in full.circles {
+    expect (shrunk.circles[number].center() - circle.center() * scale).length() < 0.05
+    expect shrunk.circles[number].radius.is_near(circle.radius * scale, 0.05)
+  }
+
+  // Each dimension still points to the same two places.
+  for line in [0, 1, 5, 6] {
+    pointed = full.strokes("measure")[line][0] * scale
+    expect (shrunk.strokes("measure")[line][0] - pointed).length() < 0.05
+  }
 }

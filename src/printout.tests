@@ -1,6 +1,7 @@
 // Reads shapes back out of the SVG, so that tests can measure what the user gets.
 import math { tau }
-import ./pair
+import ./drawing { Figure }
+import ./pair { Pair }
 import ./plane { Loop, Point, point, polar }
 import ./request { Sizes }
 import ./sheet
@@ -31,8 +32,11 @@ pub data Drawn {
   paints: List<Paint> = [],  // For every shape but text, in the order that they're painted.
 }
 
-// The drawing for one pair, which is written as on the command line.
-pub fn drawn(text: Str) -> Text { sheet.svg([pair.design(request.parse(text, Sizes {}))]) }
+// A pair, which is written as on the command line.
+pub fn designed(text: Str) -> Pair { pair.design(request.parse(text, Sizes {})) }
+
+// The drawing for one pair.
+pub fn drawn(text: Str) -> Text { sheet.svg([designed(text)]) }
 
 pub fn Circle.center(self) -> Point { point(@x, @y) }
 
@@ -125,6 +129,9 @@ pub fn figures(svg: Str) -> List<Drawn> {
 
   found
 }
+
+// A figure as it's printed, with its top left corner at the page's.
+pub fn printed(figure: Figure) -> Drawn { figures(figure.svg(point(0.0, 0.0)).text())[0] }
 
 pub fn with_role(svg: Str, role: Str) -> List<Drawn> {
   figures(svg).filter(figure => figure.role.starts_with(role))
