@@ -1,5 +1,6 @@
 // Shapes on a sheet of paper, and the SVG for them. One unit is one millimeter, and y points up.
 import markup
+import math { tau }
 import ./plane { Loop, Point, point }
 
 pub table Ink | role: Str  | stroke: Str | width: F64 | fill: Str | dashes: Str {
@@ -41,6 +42,15 @@ pub data Bounds { low: Point, high: Point }
 
 pub fn Bounds.size(self) -> Point { @high - @low }
 
+pub fn Bounds.middle(self) -> Point { (@low + @high) / 2.0 }
+
+pub fn Bounds.meets(self, other: Bounds) -> Bool {
+  @low.x <= other.high.x
+    and other.low.x <= @high.x
+    and @low.y <= other.high.y
+    and other.low.y <= @high.y
+}
+
 fn bounds_around(points: [Point]) -> Bounds {
   var low = points[0], high = points[0]
   for at in points {
@@ -68,6 +78,35 @@ fn Shape.bounds(self) -> Bounds {
 
 pub fn Figure.bounds(self) -> Bounds {
   bounds_around(@shapes.map(shape => shape.bounds()).flat_map(box => [box.low, box.high]))
+}
+
+fn Shape.ink(self) -> Ink? {
+  match self {
+    :outline(ink, _) | :line(ink, _) | :circle(ink, _, _) => ink
+    :text(_, _, _) => none
+  }
+}
+
+// Measured over the middle of the saw lines.
+pub fn Figure.saw_bounds(self) -> Bounds {
+  Figure { role: @role, shapes: @shapes.filter(shape => shape.ink()?.role == "saw") }.bounds()
+}
+
+// The bounds of each straight piece of a figure's lines.
+pub fn Figure.pieces(self) -> List<Bounds> {
+  var found = List<Bounds>()
+  for shape in @shapes {
+    path = match shape {
+      :outline(_, points) => points + points[..1]
+      :line(_, points) => points
+      :circle(_, center, radius) => plane.arc(center, radius, 0.0, tau)
+      :text(_, _, _) => continue
+    }
+
+    for at in 1..path.size { found.push(bounds_around(path[at - 1..at + 1])) }
+  }
+
+  found
 }
 
 pub fn Figure.add(edit self, take shape: Shape) { @shapes.push(shape) }

@@ -1,5 +1,5 @@
 // Slow and plain measurements of closed paths, which know nothing about gears.
-import ./plane { Point }
+import ./plane { Point, point }
 
 pub fn edges(path: [Point]) -> List<(Point, Point)> {
   List.filled_by(path.size, at => (path[at], path[(at + 1) % path.size]))
@@ -68,4 +68,15 @@ pub fn rises(path: [Point], is_above: fn(Point) -> Bool) -> Int {
 pub fn range(path: [Point], of: fn(Point) -> F64) -> (F64, F64) {
   values = path.map(of)
   (values.min() else panic("a path has points"), values.max() else panic("a path has points"))
+}
+
+// Whether an edge has any point in the rectangle between two corners.
+pub fn enters(edge: (Point, Point), low: Point, high: Point) -> Bool {
+  least = edge.0.min(edge.1)
+  most = edge.0.max(edge.1)
+  if most.x < low.x or most.y < low.y or least.x > high.x or least.y > high.y { return false }
+
+  corners = [low, point(low.x, high.y), high, point(high.x, low.y)]
+  sides = corners.map(corner => (edge.1 - edge.0).cross(corner - edge.0))
+  sides.any(side => side <= 0.0) and sides.any(side => side >= 0.0)
 }

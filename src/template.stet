@@ -16,11 +16,11 @@ fn add_rim_marks(edit figure: Figure, ring: Part) {
   }
 }
 
-pub fn draw(part: Part, sizes: Sizes) -> Figure {
+// A template without its captions.
+pub fn lines(part: Part, sizes: Sizes) -> Figure {
   center = point(0.0, 0.0)
   outline = part.outline(sizes.blade)
   var figure = Figure { role: "template {part.form.kind.name}" }
-  var detail = ""
   match part.form.kind {
     :gear => {
       figure.add(:outline(:saw, outline))
@@ -30,11 +30,9 @@ pub fn draw(part: Part, sizes: Sizes) -> Figure {
 
       figure.add(:circle(:drill, center, sizes.axle / 2.0))
       figure.add_center_mark(center, sizes.axle / 2.0 + 1.0)
-      detail = "{words.mm(2.0 * part.radius_at(part.tip))} across, {sizes.axle} mm axle"
     }
     :ring => {
-      outside = part.radius_at(part.back())
-      saw_radius = outside + sizes.blade / 2.0
+      saw_radius = part.radius_at(part.back()) + sizes.blade / 2.0
 
       // With a fine blade, the marks reach the ink of the saw lines, so those go on top.
       figure.add(:circle(:tint, center, saw_radius))
@@ -42,22 +40,35 @@ pub fn draw(part: Part, sizes: Sizes) -> Figure {
       figure.add(:circle(:saw_clear, center, saw_radius))
       figure.add(:outline(:saw_hole, outline))
       figure.add_center_mark(center, 4.0)
-      detail = "{words.mm(2.0 * outside)} across"
     }
-    :rack => {
-      figure.add(:outline(:saw, outline))
-      length = F64(part.form.teeth) * part.form.pitch()
-      detail = "{words.mm(length)} by {words.mm(part.tip - part.back())}"
-    }
+    :rack => figure.add(:outline(:saw, outline))
   }
 
-  bounds = figure.bounds()
-  middle = (bounds.low.x + bounds.high.x) / 2.0
+  figure
+}
+
+fn measurements(part: Part, sizes: Sizes) -> Text {
+  match part.form.kind {
+    :gear => "{words.mm(2.0 * part.radius_at(part.tip))} across, {sizes.axle} mm axle"
+    :ring => "{words.mm(2.0 * part.radius_at(part.back()))} across"
+    :rack => {
+      length = F64(part.form.teeth) * part.form.pitch()
+      "{words.mm(length)} by {words.mm(part.tip - part.back())}"
+    }
+  }
+}
+
+// Adds the captions under all that's there, centered on `middle`.
+pub fn add_captions(edit figure: Figure, part: Part, sizes: Sizes, middle: F64) {
   figure.add_below(:label, middle, words.part_name(part))
-  figure.add_below(:detail, middle, detail)
+  figure.add_below(:detail, middle, measurements(part, sizes))
   if part.form.kind is :ring {
     figure.add_below(:detail, middle, "Join opposite marks to find the center.")
   }
+}
 
+pub fn draw(part: Part, sizes: Sizes) -> Figure {
+  var figure = lines(part, sizes)
+  add_captions(edit figure, part, sizes, figure.bounds().middle().x)
   figure
 }
