@@ -44,6 +44,10 @@ pub fn Bounds.size(self) -> Point { @high - @low }
 
 pub fn Bounds.middle(self) -> Point { (@low + @high) / 2.0 }
 
+pub fn Bounds.grown(self, by: F64) -> Bounds {
+  Bounds { low: @low - point(by, by), high: @high + point(by, by) }
+}
+
 pub fn Bounds.meets(self, other: Bounds) -> Bool {
   @low.x <= other.high.x
     and other.low.x <= @high.x
@@ -128,6 +132,34 @@ pub fn Figure.scale(edit self, factor: F64) {
   }
 }
 
+// Leaves out corners that can't be seen within some bounds. If three in a row are beyond the same
+// side, cutting off the middle one changes neither the line nor the fill inside.
+fn shortened(points: [Point], within: Bounds) -> Loop {
+  var kept = Loop()
+  for at, corner in points {
+    if kept.last() is some(before) and points.get(at + 1) is some(after) {
+      if not bounds_around([before, corner, after]).meets(within) { continue }
+    }
+
+    kept.push(corner)
+  }
+
+  kept
+}
+
+// A figure that looks the same within some bounds, but has little outside them.
+pub fn Figure.cropped(self, within: Bounds) -> Figure {
+  var figure = Figure { role: @role }
+  for shape in @shapes {
+    if not shape.bounds().meets(within) { continue }
+    figure.add(
+      if shape is :outline(ink, points) { :outline(ink, shortened(points, within)) } else { shape }
+    )
+  }
+
+  figure
+}
+
 // Adds a line of text under all that's there, with its anchor at `x`.
 pub fn Figure.add_below(edit self, style: Type, x: F64, take words: Text) {
   top = if @shapes.is_empty() { 0.0 } else { @bounds().low.y - 0.8 }
@@ -203,16 +235,20 @@ fn Shape.svg(self) -> Html {
   }
 }
 
-// The figure, with its top left corner at `corner`, which is measured down from the top of the
-// page.
-pub fn Figure.svg(self, corner: Point) -> Html {
-  bounds = @bounds()
+// The figure, with its origin at `origin`, which is measured down from the top of the page.
+pub fn Figure.svg_at(self, origin: Point) -> Html {
   """
-    <g class="{@role}" transform="translate({number(corner.x - bounds.low.x)} {number(corner.y + bounds.high.y)})">
+    <g class="{@role}" transform="translate({number(origin.x)} {number(origin.y)})">
     {@shapes.map(shape => shape.svg())}</g>
 
     """
 }
+
+// Where the origin has to be, for the top left corner of these bounds to be at `corner`.
+pub fn Bounds.origin_for(self, corner: Point) -> Point { corner + point(-@low.x, @high.y) }
+
+// The figure, with its top left corner at `corner`.
+pub fn Figure.svg(self, corner: Point) -> Html { @svg_at(@bounds().origin_for(corner)) }
 
 pub fn document(size: Point, figures: [Html]) -> Text {
   width = number(size.x)

@@ -1,6 +1,7 @@
 // Reads shapes back out of the SVG, so that tests can measure what the user gets.
 import math { tau }
 import ./drawing { Figure }
+import ./measure
 import ./pair { Pair }
 import ./plane { Loop, Point, point, polar }
 import ./request { Sizes }
@@ -133,6 +134,9 @@ pub fn figures(svg: Str) -> List<Drawn> {
 // A figure as it's printed, with its top left corner at the page's.
 pub fn printed(figure: Figure) -> Drawn { figures(figure.svg(point(0.0, 0.0)).text())[0] }
 
+// A figure as it's printed, in its own coordinates.
+pub fn in_place(figure: Figure) -> Drawn { figures(figure.svg_at(point(0.0, 0.0)).text())[0] }
+
 pub fn with_role(svg: Str, role: Str) -> List<Drawn> {
   figures(svg).filter(figure => figure.role.starts_with(role))
 }
@@ -156,4 +160,13 @@ pub fn Drawn.extent(self) -> (Point, Point) {
   }
 
   (@origin + low, @origin + high)
+}
+
+// The straight pieces of a figure's lines that enter a rectangle, each with its role and its ink.
+pub fn Drawn.edges_within(self, low: Point, high: Point) -> List<(Text, Text, Point, Point)> {
+  @paints.filter(paint => paint.stroke != "none").flat_map(paint => {
+    measure.edges(paint.points)
+      .filter(edge => measure.enters(edge, low, high))
+      .map(((from, to)) => (paint.role, paint.stroke, from, to))
+  })
 }

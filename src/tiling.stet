@@ -1,6 +1,6 @@
-// Puts a template on paper at full size.
+// Puts a template on paper at full size, whole or split over a grid of pages.
 import ./drawing { Bounds, Figure }
-import ./grid { Grid }
+import ./grid { Grid, overlap }
 import ./paper { Paper }
 import ./part { Part }
 import ./plane { Point, point }
@@ -11,6 +11,12 @@ import ./template
 // are.
 const caption_clearance = 1.5
 const caption_step = 4.0
+
+// How far a seam passes from a wheel's center, if the pages have that much to spare.
+const seam_offset = 20.0
+
+// This is more than any line's ink spreads from its middle.
+const ink_spread = 0.5
 
 pub type Tiling {
   pub readonly part: Part,
@@ -70,4 +76,47 @@ pub fn Tiling.whole(self) -> Figure {
 
   captions = @captions_within(hanging(@top_left(), @window))
   Figure { role: @lines.role, shapes: @lines.shapes + captions.shapes }
+}
+
+// One page of a split template. Its `window` and its figures are measured as the template is.
+pub data Tile { row: Int, column: Int, window: Bounds, figures: List<Figure> }
+
+// How far the middle of a line of pages is from the middle of the template, whose center is at
+// `center` from there. An even number of pages has a seam in its middle.
+fn grid_offset(pages: Int, spare: F64, center: F64) -> F64 {
+  leeway = max(spare / 2.0 - ink_spread, 0.0)
+  (center + if pages % 2 == 0 { seam_offset } else { 0.0 }).clamp(-leeway, leeway)
+}
+
+// The window of the first page.
+fn Tiling.first_window(self) -> Bounds {
+  counts = point(F64(@grid.across), F64(@grid.down))
+  joined = counts.times(@window - point(overlap, overlap)) + point(overlap, overlap)
+  bounds = @lines.saw_bounds()
+  spare = joined - bounds.size()
+  center = if @part.form.kind is :rack { point(0.0, 0.0) } else { -bounds.middle() }
+  middle = bounds.middle() + point(
+    grid_offset(@grid.across, spare.x, center.x),
+    grid_offset(@grid.down, spare.y, center.y),
+  )
+
+  // If this weren't rounded as it's printed, neighbors might round it differently.
+  hanging((middle + point(-joined.x, joined.y) / 2.0).map(length => length.round_to(3)), @window)
+}
+
+// The pages of a template that takes more than one, row by row.
+pub fn Tiling.tiles(self) -> List<Tile> {
+  first = @first_window()
+  var tiles = List<Tile>()
+  for row in 0..@grid.down {
+    for column in 0..@grid.across {
+      step = point(F64(column), -F64(row)).times(@window - point(overlap, overlap))
+      window = Bounds { low: first.low + step, high: first.high + step }
+      var figures: List<Figure> = [@lines.cropped(window.grown(ink_spread))]
+      if tiles.is_empty() { figures.push(@captions_within(window.grown(-overlap))) }
+      tiles.push(Tile { row, column, window, figures })
+    }
+  }
+
+  tiles
 }

@@ -1,3 +1,4 @@
+import ./form { Kind }
 import ./measure
 import ./printout { Drawn }
 
@@ -53,4 +54,57 @@ test "a turned template keeps every point, and its captions stay clear of it in 
 
   (low, high) = turned.extent()
   expect high.x - low.x <= 190.0 and high.y - low.y <= 262.0
+}
+
+// Each tile's figures that have this role.
+fn on_tiles(tiling: Tiling, role: Str) -> List<Drawn> {
+  tiling.tiles()
+    .flat_map(tile => tile.figures)
+    .filter(figure => figure.role.starts_with(role))
+    .map(figure => printout.in_place(figure))
+}
+
+test "each tile shows all of the template that's in its window, and nothing else" {
+  (tiling, on_sheet) = mate_of(each("8:60", "12:ring90", "20:rack5,module=20"), :letter)
+  expect tiling.grid.pages() > 1 and not tiling.grid.is_turned
+  shown = on_tiles(tiling, "template")
+  for at, tile in tiling.tiles() {
+    (low, high) = (tile.window.low, tile.window.high)
+    expect shown[at].edges_within(low, high) == on_sheet.edges_within(low, high)
+  }
+
+  // What's far from a window is left out, or a fine gear would be written out on 50 pages.
+  expect shown[0].outlines[0].points.size < on_sheet.outlines[0].points.size * 3 / 4
+}
+
+test "the seams miss a wheel's center when its pages have room to spare" {
+  (tiling, _) = mate_of(each("8:60", "10:ring40,rim=8.5", "12:ring70", "9:7,module=40"), :a4)
+  hub = Bounds { low: point(-10.0, -10.0), high: point(10.0, 10.0) }
+  expect tiling.tiles().count(tile => tile.window.meets(hub)) == 1
+}
+
+type Tenths = Int where 20 <= it <= 400
+type SomeTeeth = Int where 3 <= it <= 60
+type Rim = Int where 1 <= it <= 400
+
+test "a split template's captions are whole on its first page, and no line crosses them" (
+  kind: Kind,
+  teeth: SomeTeeth,
+  module: Tenths,
+  rim: Rim,
+  chosen: Paper,
+) {
+  text = "14:{kind.name}{teeth},module={F64(module) / 10.0},rim={rim}"
+  (tiling, on_sheet) = mate_of(text, chosen) catch _ { return }
+  if not (1 < tiling.grid.pages() <= 50) { return }
+
+  first = tiling.tiles()[0]
+  [captions] = on_tiles(tiling, "captions") else panic("expected one set of captions")
+  expect captions.texts == on_sheet.texts and first.figures.any(each => each.role == "captions")
+  expect not crosses_words(on_tiles(tiling, "template")[0], captions)
+
+  // They aren't in an overlap, where they could be trimmed off.
+  (low, high) = captions.extent()
+  expect low.x >= first.window.low.x and high.x <= first.window.high.x - 10.0
+  expect high.y <= first.window.high.y and low.y >= first.window.low.y + 10.0
 }
