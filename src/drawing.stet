@@ -8,11 +8,15 @@ pub table Ink | role: Str  | stroke: Str | width: F64 | fill: Str | dashes: Str 
   saw_hole    | "saw"      | "#000000"   | 0.2        | "#ffffff" | "none"
   saw_clear   | "saw"      | "#000000"   | 0.2        | "none"    | "none"
   tint        | "tint"     | "none"      | 0.0        | "#fbf3e2" | "none"
+  blank       | "tint"     | "none"      | 0.0        | "#ffffff" | "none"
   rim_mark    | "mark"     | "#17569e"   | 0.25       | "none"    | "0.6 0.3"
   light_wood  | "finished" | "#5b3d1a"   | 0.2        | "#f0d5a0" | "none"
   dark_wood   | "finished" | "#5b3d1a"   | 0.2        | "#d3a56c" | "none"
   opening     | "finished" | "#5b3d1a"   | 0.2        | "#ffffff" | "none"
   drill       | "drill"    | "#000000"   | 0.15       | "#ffffff" | "none"
+  drill_clear | "drill"    | "#000000"   | 0.15       | "none"    | "none"
+  trim        | "trim"     | "#4daf62"   | 0.4        | "none"    | "5 2.5"
+  cross       | "cross"    | "#4daf62"   | 0.3        | "none"    | "none"
   guide       | "guide"    | "#7d9cc0"   | 0.15       | "none"    | "3 1 0.5 1"
   measure     | "measure"  | "#17569e"   | 0.2        | "none"    | "none"
   extension   | "measure"  | "#17569e"   | 0.1        | "none"    | "none"
@@ -130,6 +134,18 @@ pub fn Figure.scale(edit self, factor: F64) {
   for edit shape in @shapes {
     if edit shape is :circle(_, _, radius) { radius *= factor }
   }
+}
+
+// The same shapes in other inks, without those for which there's none.
+pub fn Figure.repainted(self, take role: Text, ink_for: fn(Ink) -> Ink?) -> Figure {
+  shapes = @shapes.filter_map(shape => match shape {
+    :outline(ink, points) => Shape.outline(try ink_for(ink), points)
+    :line(ink, points) => Shape.line(try ink_for(ink), points)
+    :circle(ink, center, radius) => Shape.circle(try ink_for(ink), center, radius)
+    :text(_, _, _) => shape
+  })
+
+  Figure { role, shapes }
 }
 
 // Leaves out corners that can't be seen within some bounds. If three in a row are beyond the same

@@ -18,6 +18,7 @@ pub data Paint {
   width: F64,
   is_dashed: Bool,
   is_filled: Bool,
+  fill: Text,
   points: List<Point>,
 }
 
@@ -113,6 +114,7 @@ fn Drawn.add(edit self, tag: Str) {
     width,
     is_dashed,
     is_filled,
+    fill: attribute(tag, "fill"),
     points,
   })
 }

@@ -1,5 +1,5 @@
 // Puts a template on paper at full size, whole or split over a grid of pages.
-import ./drawing { Bounds, Figure }
+import ./drawing { Bounds, Figure, Ink }
 import ./grid { Grid, overlap }
 import ./paper { Paper }
 import ./part { Part }
@@ -17,6 +17,11 @@ const seam_offset = 20.0
 
 // This is more than any line's ink spreads from its middle.
 const ink_spread = 0.5
+
+// How far a cross is from the end of its trim line, and how far its arms reach to each side. Even
+// on the shortest side of a window, 190 mm, two crosses are then over 100 mm apart.
+const cross_inset = 40.0
+const cross_arm = 3.5
 
 pub type Tiling {
   pub readonly part: Part,
@@ -104,6 +109,48 @@ fn Tiling.first_window(self) -> Bounds {
   hanging((middle + point(-joined.x, joined.y) / 2.0).map(length => length.round_to(3)), @window)
 }
 
+fn add_trim_line(edit figure: Figure, from: Point, to: Point) {
+  figure.add(:line(:trim, [from, to]))
+  inward = (to - from).normalize_or_zero() * cross_inset
+  for center in [from + inward, to - inward] {
+    for arm in [point(cross_arm, cross_arm), point(cross_arm, -cross_arm)] {
+      figure.add(:line(:cross, [center - arm, center + arm]))
+    }
+  }
+}
+
+// A line with crosses down the middle of each overlap with a neighbor.
+fn Tiling.seams(self, row: Int, column: Int, window: Bounds) -> Figure {
+  inner = window.grown(-overlap / 2.0)
+  var figure = Figure { role: "seams" }
+  for (has_neighbor, x) in [(column > 0, inner.low.x), (column + 1 < @grid.across, inner.high.x)] {
+    if has_neighbor {
+      add_trim_line(edit figure, point(x, window.high.y), point(x, window.low.y))
+    }
+  }
+
+  for (has_neighbor, y) in [(row > 0, inner.high.y), (row + 1 < @grid.down, inner.low.y)] {
+    if has_neighbor {
+      add_trim_line(edit figure, point(window.low.x, y), point(window.high.x, y))
+    }
+  }
+
+  figure
+}
+
+table only_fill(ink: Ink) -> Ink? {
+  :saw or :tint       => :tint
+  :saw_hole or :drill => :blank
+  else                => none
+}
+
+table only_stroke(ink: Ink) -> Ink? {
+  :saw or :saw_hole => :saw_clear
+  :drill            => :drill_clear
+  :tint             => none
+  else              => ink
+}
+
 // The pages of a template that takes more than one, row by row.
 pub fn Tiling.tiles(self) -> List<Tile> {
   first = @first_window()
@@ -112,7 +159,15 @@ pub fn Tiling.tiles(self) -> List<Tile> {
     for column in 0..@grid.across {
       step = point(F64(column), -F64(row)).times(@window - point(overlap, overlap))
       window = Bounds { low: first.low + step, high: first.high + step }
-      var figures: List<Figure> = [@lines.cropped(window.grown(ink_spread))]
+
+      // The seams go over the wood's color, so they can be seen, and under the lines, to hide none.
+      shown = @lines.cropped(window.grown(ink_spread))
+      var figures: List<Figure> = [
+        shown.repainted("tint", only_fill),
+        @seams(row, column, window),
+        shown.repainted(shown.role, only_stroke),
+      ]
+
       if tiles.is_empty() { figures.push(@captions_within(window.grown(-overlap))) }
       tiles.push(Tile { row, column, window, figures })
     }

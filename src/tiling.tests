@@ -108,3 +108,39 @@ test "a split template's captions are whole on its first page, and no line cross
   expect low.x >= first.window.low.x and high.x <= first.window.high.x - 10.0
   expect high.y <= first.window.high.y and low.y >= first.window.low.y + 10.0
 }
+
+test "seams are painted over the wood's color and under every line, and don't look like one" {
+  // On the last two, there's no room to keep a seam off the crosshairs or the ring's marks.
+  text = each("8:60", "14:rack40", "20:72,module=5,blade=0", "10:ring80,rim=18.4")
+  (tiling, on_sheet) = mate_of(text, :a4)
+  for tile in tiling.tiles() {
+    [tint, seams, lines, ..] =
+      tile.figures.map(figure => printout.in_place(figure)) else panic("expected three layers")
+    expect tint.paints.all(paint => paint.stroke == "none")
+    expect lines.role == on_sheet.role and not lines.paints.any(paint => paint.is_filled)
+    expect not seams.paints.is_empty()
+    for paint in seams.paints {
+      expect paint.is_dashed == (paint.role == "trim") and not paint.is_filled
+      expect on_sheet.paints.all(other => other.stroke != paint.stroke)
+    }
+  }
+}
+
+// The color of the last fill that covers a point.
+fn color_at(figure: Drawn, at: Point) -> Text {
+  top = figure.paints.last_where(paint => paint.is_filled and measure.encloses(paint.points, at))
+  top?.fill else "#ffffff"
+}
+
+test "each tile colors the same wood as the sheet does" {
+  (tiling, on_sheet) = mate_of(each("8:60,axle=20", "12:ring60", "20:rack5,module=20"), :letter)
+  tints = on_tiles(tiling, "tint")
+  for number, tile in tiling.tiles() {
+    for across in plane.spread(0.01, 0.99, 14) {
+      for up in plane.spread(0.01, 0.99, 14) {
+        at = tile.window.low + tile.window.size().times(point(across, up))
+        expect color_at(tints[number], at) == color_at(on_sheet, at)
+      }
+    }
+  }
+}
