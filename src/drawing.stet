@@ -33,6 +33,11 @@ pub table Type   | size: F64 | weight: Str | color: Str | anchor: Str {
   measure_beside | 3.4       | "bold"      | "#17569e"  | "start"
 }
 
+// The viewer chooses the font, so this allows for a wide one.
+pub fn Type.width_of(self, words: Str) -> F64 {
+  F64(words.char_count()) * @size * if @weight == "bold" { 0.65 } else { 0.55 }
+}
+
 pub type Shape =
   | outline(Ink, Loop)
   | line(Ink, List<Point>)
@@ -75,9 +80,7 @@ fn Shape.bounds(self) -> Bounds {
     :circle(_, center, radius) =>
       bounds_around([center - point(radius, radius), center + point(radius, radius)])
     :text(style, at, words) => {
-      // The viewer chooses the font, so this allows for a wide one.
-      width = F64(words.char_count()) * style.size
-        * if style.weight == "bold" { 0.65 } else { 0.55 }
+      width = style.width_of(words)
       left = if style.anchor == "middle" { at.x - width / 2.0 } else { at.x }
       bounds_around([point(left, at.y - style.size / 4.0), point(left + width, at.y + style.size)])
     }

@@ -1,5 +1,5 @@
 // The whole drawing, with a section for each pair.
-import ./drawing { Figure }
+import ./drawing { Figure, Type }
 import ./layout
 import ./meshed
 import ./pair { Pair }
@@ -9,7 +9,7 @@ import ./undercut
 import ./words
 
 // A printer that shrinks the page to fit spoils the gears, and this gives it away.
-fn ruler() -> Figure {
+pub fn ruler() -> Figure {
   var figure = Figure { role: "ruler" }
   figure.add(:line(:measure, [point(0.0, 0.0), point(100.0, 0.0)]))
   for tick in 0..=10 {
@@ -21,17 +21,27 @@ fn ruler() -> Figure {
   figure
 }
 
-spec fn ends_with_blade_warning(figure: Figure) -> Bool {
+pub spec fn ends_with_blade_warning(figure: Figure) -> Bool {
   figure.shapes.last() is some(:text(_, _, line)) and words.warns_of_blade(line)
 }
 
-fn heading(pair: Pair) -> Figure {
+pub fn heading(pair: Pair, paging: [Text] = [], width: F64 = F64.infinity()) -> Figure {
   claim if pair.request.sizes.blade > 0.6 { ends_with_blade_warning(result) }
 
   var figure = Figure { role: "heading" }
   figure.add_below(:heading, 0.0, "{words.part_name(pair.gear)} and {words.part_name(pair.mate)}")
-  figure.add_below(:note, 0.0, "Sizes: {words.sizes(pair)}. {words.sawing(pair)}")
-  for line in [words.drilling(pair), words.motion(pair)] + words.remarks(pair) {
+
+  // No other line can be wider than a page, however many digits the sizes have.
+  sizes = "Sizes: {words.sizes(pair)}."
+  together = "{sizes} {words.sawing(pair)}"
+  if Type.note.width_of(together) <= width {
+    figure.add_below(:note, 0.0, together)
+  } else {
+    figure.add_below(:note, 0.0, sizes)
+    figure.add_below(:note, 0.0, words.sawing(pair))
+  }
+
+  for line in [words.drilling(pair), words.motion(pair)] + words.remarks(pair, paging) {
     figure.add_below(:note, 0.0, line)
   }
 

@@ -38,6 +38,8 @@ pub fn Tiling.new(part: Part, sizes: Sizes, chosen: Paper) -> Tiling {
   Tiling { part, grid: needed, sizes, window: chosen.window(), lines }
 }
 
+pub fn Tiling.is_split(self) -> Bool { @grid.pages() > 1 }
+
 // A rectangle that hangs from its top left corner.
 fn hanging(corner: Point, size: Point) -> Bounds {
   Bounds { low: corner - point(0.0, size.y), high: corner + point(size.x, 0.0) }

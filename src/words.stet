@@ -1,4 +1,5 @@
 // What's said about a pair, in the summary and on the drawing.
+import ./grid { Grid }
 import ./pair { Pair, Rejection }
 import ./part { Part }
 import ./request { Sizes }
@@ -67,8 +68,9 @@ pub spec fn warns_of_blade(line: Str) -> Bool {
   line.ends_with(" mm is a wide cut. Give the width of a test cut, not the blade's depth.")
 }
 
-// What was changed from the standard shape, and what to be careful of.
-pub fn remarks(pair: Pair) -> List<Text> {
+// What was changed from the standard shape, and what to be careful of. Any lines about `paging` go
+// before the blade's warning.
+pub fn remarks(pair: Pair, paging: [Text] = []) -> List<Text> {
   claim if pair.request.sizes.blade > 0.6 { result.last() is some(line) and warns_of_blade(line) }
 
   var lines = List<Text>()
@@ -92,6 +94,7 @@ pub fn remarks(pair: Pair) -> List<Text> {
     lines.push("Careful: the teeth only just hand over, so saw and drill exactly.")
   }
 
+  lines.extend(paging)
   blade = pair.request.sizes.blade
   if blade > widest_usual_cut {
     lines.push(
@@ -102,8 +105,12 @@ pub fn remarks(pair: Pair) -> List<Text> {
   lines
 }
 
-pub fn summary(pair: Pair) -> Text {
-  lines = [drilling(pair), motion(pair)] + remarks(pair)
+pub fn split(part: Part, grid: Grid) -> Text {
+  "The {part_name(part)} takes {grid.pages()} pages, {grid.across} across by {grid.down} down."
+}
+
+pub fn summary(pair: Pair, paging: [Text] = []) -> Text {
+  lines = [drilling(pair), motion(pair)] + remarks(pair, paging)
   "{pair.request.name()} ({sizes(pair)})\n  {lines.join("\n  ")}"
 }
 

@@ -1,0 +1,92 @@
+// How a pair is divided among pages.
+import ./drawing { Figure }
+import ./meshed
+import ./packing
+import ./pair { Pair }
+import ./paper { Paper, margin }
+import ./part { Part }
+import ./plane { Point, point }
+import ./sheet
+import ./tiling { Tiling }
+import ./undercut
+import ./words
+
+pub const most_pages = 50
+
+pub data TooManyPages { part: Part, pages: Int }
+
+pub type Plan { pub readonly pair: Pair, window: Point, gear: Tiling, mate: Tiling }
+
+// A figure, whose `origin` is measured down from the top left of the paper.
+pub data Placed { figure: Figure, origin: Point }
+
+// What's in a page's window. `place` says which piece of a split template that is.
+pub data Page { figures: List<Placed> = [], place: Text? = none }
+
+pub fn Plan.new(pair: Pair, chosen: Paper) -> Plan {
+  gear = Tiling(pair.gear, pair.request.sizes, chosen)
+  mate = Tiling(pair.mate, pair.request.sizes, chosen)
+  larger = if gear.grid.pages() > mate.grid.pages() { gear } else { mate }
+  if larger.grid.pages() > most_pages {
+    fail TooManyPages { part: larger.part, pages: larger.grid.pages() }
+  }
+
+  Plan { pair, window: chosen.window(), gear, mate }
+}
+
+// What the summary and the heading say about the pages. Twins share a line.
+pub fn Plan.remarks(self) -> List<Text> {
+  var lines = List<Text>()
+  if @gear.is_split() { lines.push(words.split(@gear.part, @gear.grid)) }
+  if @mate.is_split() and @pair.mate != @pair.gear {
+    lines.push(words.split(@mate.part, @mate.grid))
+  }
+
+  if lines.is_empty() { ["Each template fits on one page."] } else { lines }
+}
+
+// All but the split templates, in the order that the single sheet has them.
+fn Plan.whole_figures(self) -> List<Figure> {
+  var figures: List<Figure> = [sheet.heading(@pair, @remarks(), @window.x)]
+  if not @gear.is_split() { figures.push(@gear.whole()) }
+  if undercut.draw(@pair.gear) is some(close_up) { figures.push(close_up) }
+  if not @mate.is_split() { figures.push(@mate.whole()) }
+  if @pair.mate != @pair.gear and undercut.draw(@pair.mate) is some(close_up) {
+    figures.push(close_up)
+  }
+
+  figures.push(meshed.draw_within(@pair, @window))
+  figures
+}
+
+fn shared_pages(take figures: List<Figure>, window: Point) -> List<Page> {
+  spots = packing.arrange(figures.map(figure => figure.bounds().size()), window)
+  var pages = List<Page>()
+  for at, figure in take figures {
+    spot = spots[at]
+    origin = figure.bounds().origin_for(point(margin, margin) + spot.corner)
+    if spot.page == pages.size { pages.push(Page {}) }
+    pages[spot.page].figures.push(Placed { figure, origin })
+  }
+
+  pages
+}
+
+fn own_pages(split: Tiling) -> List<Page> {
+  split.tiles().map(tile => {
+    origin = tile.window.origin_for(point(margin, margin))
+    row = "row {tile.row + 1} of {split.grid.down}"
+    column = "column {tile.column + 1} of {split.grid.across}"
+    Page {
+      figures: tile.figures.map(figure => Placed { figure, origin }),
+      place: "{words.part_name(split.part)}, {row}, {column}",
+    }
+  })
+}
+
+pub fn Plan.pages(self) -> List<Page> {
+  var pages = shared_pages(@whole_figures(), @window)
+  if @gear.is_split() { pages.append(own_pages(@gear)) }
+  if @mate.is_split() { pages.append(own_pages(@mate)) }
+  pages
+}
