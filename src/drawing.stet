@@ -269,14 +269,15 @@ pub fn Bounds.origin_for(self, corner: Point) -> Point { corner + point(-@low.x,
 // The figure, with its top left corner at `corner`.
 pub fn Figure.svg(self, corner: Point) -> Html { @svg_at(@bounds().origin_for(corner)) }
 
-pub fn document(size: Point, figures: [Html]) -> Text {
+pub fn picture(size: Point, figures: [Html]) -> Html {
   width = number(size.x)
   height = number(size.y)
-  page: Html = """
+  """
     <svg xmlns="http://www.w3.org/2000/svg" width="{width}mm" height="{height}mm" viewBox="0 0 {width} {height}" font-family="Helvetica, Arial, sans-serif" stroke-linejoin="round">
     <rect width="{width}" height="{height}" fill="#ffffff"/>
     {figures}</svg>
 
     """
-  page.xml()
 }
+
+pub fn document(size: Point, figures: [Html]) -> Text { picture(size, figures).xml() }
