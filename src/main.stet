@@ -2,7 +2,10 @@
 import cli
 import io
 import system
+import ./booklet
 import ./pair { Pair }
+import ./paper { Paper }
+import ./plan { Plan }
 import ./request { Allowance, Module, Request, Sizes, Spokes, Thickness }
 import ./sheet
 import ./words
@@ -15,9 +18,14 @@ type PairTexts = List<Text> where it.size > 0
 //
 // A PAIR is two tooth counts: 12:36 for two gears, 12:ring48 for a gear inside a ring, or 12:rack20
 // for a gear on a rack. It can have its own sizes, as in 12:36,module=5,play=0.2,blade=0.4.
+//
+// With --paper, the drawing is HTML pages, as in --paper a4 -o plan.html. Print them from a browser
+// at 100%, and check each page's ruler. To join a split template, trim a page on the dashes, lay it
+// over its neighbor, and match the crosses.
 data Options {
   pairs: PairTexts,
   out: cli.File?,                 // save the drawing here, instead of printing it
+  paper: Paper?,                  // make pages for a printer: a4, letter, a3 or tabloid
   module: Module = usual.module,  // tooth size: the pitch diameter for each tooth
   play: Allowance = usual.play,   // how far one gear can move while the other is held
   // the width of the slot that the blade leaves, and not the blade's depth,
@@ -33,6 +41,7 @@ data Options {
 Options is cli.Cli {
   pairs as "PAIR",
   out as "-o --out FILE",
+  paper as "--paper NAME",
   module as "-m --module MM",
   play as "-p --play MM",
   blade as "-b --blade MM",
@@ -64,6 +73,25 @@ fn complain(exit_code: u8, message: Str) -> u8 {
   io.report(exit_code, "gears: {system.unquoted_line(message)}")
 }
 
+fn report_rejection(pair_text: Str, reason: Str) {
+  _ = complain(rejected, "{pair_text} is rejected: {reason}")
+}
+
+fn names_svg(file_name: Str) -> Bool { file_name.lower_ascii().ends_with(".svg") }
+
+data Output { drawing: Text, summary: List<Text> }
+
+fn on_one_sheet(pairs: [Pair]) -> Output {
+  Output { drawing: sheet.svg(pairs), summary: pairs.map(each_pair => words.summary(each_pair)) }
+}
+
+fn on_pages(plans: [Plan], chosen: Paper) -> Output {
+  bound = booklet.bind(plans, chosen)
+  var summary = plans.map(each_plan => words.summary(each_plan.pair, each_plan.remarks()))
+  summary.push("Print {bound.pages.with_noun("page", "pages")} on {chosen.title} paper, at 100%.")
+  Output { drawing: bound.html, summary }
+}
+
 fn main() -> u8 {
   // Nothing is drawn if any pair was rejected, and the exit code tells of each failure.
   claim before io.save_or_print(_, _) { pair.design never failed }
@@ -81,6 +109,10 @@ fn main() -> u8 {
 
   options = cli.read<Options>("gears") catch e { return cli.report(e) }
 
+  if options.paper is not none and options.out is some(file) and names_svg(file.text()) {
+    return complain(misused, "pages are HTML, so save them under a name ending in .html, not .svg")
+  }
+
   var requests = List<Request>()
   for text in options.pairs {
     wanted = request.parse(text, options.sizes()) catch mistake {
@@ -91,21 +123,31 @@ fn main() -> u8 {
   }
 
   // Every rejection is reported, so that they can all be mended at once.
-  var pairs = List<Pair>()
+  var pairs = List<Pair>(), plans = List<Plan>()
   for at, wanted in requests {
-    pairs.push(pair.design(wanted)) catch rejection {
-      _ = complain(rejected, "{options.pairs[at]} is rejected: {words.why_rejected(rejection)}")
+    designed = pair.design(wanted) catch rejection {
+      report_rejection(options.pairs[at], words.why_rejected(rejection))
+      continue
     }
+
+    if options.paper is some(chosen) {
+      plans.push(Plan(designed, chosen)) catch over {
+        report_rejection(options.pairs[at], over.message())
+        continue
+      }
+    }
+
+    pairs.push(designed)
   }
 
   if pairs.size < requests.size { return rejected }
 
-  drawing = sheet.svg(pairs)
-  io.save_or_print(options.out?.path(), add => add(drawing)) catch e {
+  output = if options.paper is some(chosen) { on_pages(plans, chosen) } else { on_one_sheet(pairs) }
+  io.save_or_print(options.out?.path(), add => add(output.drawing)) catch e {
     return complain(output_lost, "can't write the drawing: {e}")
   }
 
   // This goes to standard error, so that it can't end up in the drawing.
-  for each_pair in pairs { io.print_error(words.summary(each_pair)) }
+  for part in output.summary { io.print_error(part) }
   0
 }

@@ -1,6 +1,7 @@
 // These tests run the real main on a simulated machine.
 import server/scenarios { CommandResult, read_file, run_command }
 import ./plane
+import ./printer
 import ./printout { Drawn }
 
 fn with_tool(scene: fn()) { scenarios.run(main, autostart: false, scene) }
@@ -193,5 +194,77 @@ test "a wrong command line exits with 2" with scenarios {
     for line in ["", "12:36 --module 0", "12:36 --play nan", "12:36 --blade -1", "12:36,x=1"] {
       expect run_command(line).exit_code == 2
     }
+  })
+}
+
+test "the summary and the headings say what's split, and how many pages to print" with scenarios {
+  with_tool(() => {
+    (pairs, name, title, remark) = each(
+      ("12:36", "a4", "A4", "Each template fits on one page."),
+      ("8:48 8:60 10:40", "a4", "A4", "The 60-tooth gear takes 2 pages, 2 across by 1 down."),
+      ("8:60", "Letter", "Letter", "The 60-tooth gear takes 4 pages, 2 across by 2 down."),
+      ("14:rack20", "a4", "A4", "Each template fits on one page."),
+      ("14:rack40", "a4", "A4", "The 40-tooth rack takes 2 pages, 1 across by 2 down."),
+      (
+        "10:ring40,rim=8.5",
+        "a4",
+        "A4",
+        "The 40-tooth ring gear takes 2 pages, 2 across by 1 down.",
+      ),
+      ("8:60", "A3", "A3", "Each template fits on one page."),
+      ("8:64", "TABLOID", "Tabloid", "The 64-tooth gear takes 2 pages, 2 across by 1 down."),
+    )
+    result = run_command("{pairs} --paper {name} -o plan.html")
+    expect result.exit_code == 0 and result.stdout == ""
+
+    leaves = printer.leaves(read_file("plan.html") else panic("expected pages"))
+    expect result.stderr.contains("\n  {remark}\n")
+    expect result.stderr.ends_with(".\nPrint {leaves.size} pages on {title} paper, at 100%.\n")
+
+    said = result.stderr.lines().filter(line => line.starts_with("  ")).map(line => "{line.trim()}")
+    headings = leaves.flat_map(leaf => leaf.with_role("heading"))
+    expect headings.flat_map(heading => heading.texts[2..]) == said
+  })
+}
+
+test "pages are printed if they aren't saved, and the blade's warning is still last"
+    with scenarios {
+  with_tool(() => {
+    result = run_command("9:9,blade=0.7 --paper a3")
+    [leaf] = printer.leaves(result.stdout) else panic("expected one page")
+    expect leaf.with_role("heading")[0].texts.last() == wide_cut("0.7")
+    expect result.exit_code == 0
+      and result.stderr.ends_with(
+        "  Each template fits on one page.\n  {wide_cut("0.7")}\nPrint 1 page on A3 paper, at 100%.\n"
+      )
+  })
+}
+
+test "a pair that takes too many pages is rejected along with the others" with scenarios {
+  with_tool(() => {
+    alone = run_command("12:36 20:300,module=5 --paper a4 -o plan.html")
+    too_many = "gears: 20:300,module=5 is rejected: the 300-tooth gear would take 54 pages, "
+      + "and the limit is 50. Use larger paper or a smaller module\n"
+    expect alone == CommandResult { exit_code: 1, stderr: too_many }
+    expect read_file("plan.html") is none
+
+    expect run_command("6:6 20:300,module=5 30:ring33 --paper a4") == CommandResult {
+      exit_code: 1,
+      stderr: run_command("6:6").stderr + too_many + run_command("30:ring33").stderr,
+    }
+  })
+}
+
+test "an unknown paper, or pages saved as .svg, is a wrong command line" with scenarios {
+  with_tool(() => {
+    name = each("plan.svg", "PLAN.SVG")
+    as_svg = run_command("12:36 --paper a4 -o {name}")
+    expect as_svg.exit_code == 2 and as_svg.stdout == "" and as_svg.stderr.contains(".svg")
+    expect read_file(name) is none
+    expect run_command("12:36 --paper a4 -o plan.svg.html").exit_code == 0
+
+    unknown = run_command("12:36 --paper {each("a5", "legal", "4")}")
+    expect unknown.exit_code == 2 and unknown.stdout == ""
+    expect unknown.stderr.contains("a4, letter, a3 or tabloid")
   })
 }

@@ -8,6 +8,16 @@ pub table Paper | title: Str | width: F64 | height: F64 {
   tabloid       | "Tabloid"  | 279.4      | 431.8
 }
 
+pub Paper is Shown {
+  fn text(self) -> Text { @title }
+}
+
+pub Paper is FromText {
+  misfit = "has to be a4, letter, a3 or tabloid"
+
+  fn read(text: Str) -> Paper? { Paper.from_name(text.lower_ascii()) }
+}
+
 pub const margin = 10.0
 const footer_height = 15.0
 

@@ -11,9 +11,14 @@ import ./tiling { Tiling }
 import ./undercut
 import ./words
 
-pub const most_pages = 50
+const most_pages = 50
 
 pub data TooManyPages { part: Part, pages: Int }
+
+pub fn TooManyPages.message(self) -> Text {
+  "the {words.part_name(@part)} would take {@pages} pages, and the limit is {most_pages}. "
+    + "Use larger paper or a smaller module"
+}
 
 pub type Plan { pub readonly pair: Pair, window: Point, gear: Tiling, mate: Tiling }
 
