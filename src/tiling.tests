@@ -111,7 +111,7 @@ test "a split template's captions are whole on its first page, and no line cross
 
 test "seams are painted over the wood's color and under every line, and don't look like one" {
   // On the last two, there's no room to keep a seam off the crosshairs or the ring's marks.
-  text = each("8:60", "14:rack40", "20:72,module=5,blade=0", "10:ring80,rim=18.4")
+  text = each("8:60", "14:rack40", "20:72,module=5,blade=0", "10:ring80,rim=18.2")
   (tiling, on_sheet) = mate_of(text, :a4)
   for tile in tiling.tiles() {
     [tint, seams, lines, ..] =
