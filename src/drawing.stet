@@ -181,6 +181,8 @@ pub fn Figure.cropped(self, within: Bounds) -> Figure {
 
 // Adds a line of text under all that's there, with its anchor at `x`.
 pub fn Figure.add_below(edit self, style: Type, x: F64, take words: Text) {
+  claim @shapes.last() is some(:text(_, _, added)) and added == words
+
   top = if @shapes.is_empty() { 0.0 } else { @bounds().low.y - 0.8 }
   @add(:text(style, point(x, top - style.size), words))
 }

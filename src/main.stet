@@ -100,6 +100,10 @@ fn main() -> u8 {
   claim if io.save_or_print failed _ { result == output_lost }
   claim if pair.design failed _ { result == rejected }
 
+  // The same goes for a pair that would take too many pages.
+  claim before io.save_or_print(_, _) { Plan.new never failed }
+  claim if Plan.new failed _ { result == rejected }
+
   // A pair that can't be read is never just left out.
   claim before io.save_or_print(_, _) { request.parse never failed }
   claim if request.parse failed _ { result == misused }

@@ -21,6 +21,8 @@ pub fn TooManyPages.message(self) -> Text {
 }
 
 pub type Plan { pub readonly pair: Pair, window: Point, gear: Tiling, mate: Tiling }
+  // No template takes over 50 pages.
+  claim @gear.grid.across * @gear.grid.down <= 50 and @mate.grid.across * @mate.grid.down <= 50
 
 // A figure, whose `origin` is measured down from the top left of the paper.
 pub data Placed { figure: Figure, origin: Point }
@@ -52,6 +54,10 @@ pub fn Plan.remarks(self) -> List<Text> {
 
 // All but the split templates, in the order that the single sheet has them.
 fn Plan.whole_figures(self) -> List<Figure> {
+  claim if @pair.request.sizes.blade > 0.6 {
+    result.first() is some(heading) and sheet.ends_with_blade_warning(heading)
+  }
+
   var figures: List<Figure> = [sheet.heading(@pair, @remarks(), @window.x)]
   if not @gear.is_split() { figures.push(@gear.whole()) }
   if undercut.draw(@pair.gear) is some(close_up) { figures.push(close_up) }

@@ -25,22 +25,20 @@ pub spec fn ends_with_blade_warning(figure: Figure) -> Bool {
   figure.shapes.last() is some(:text(_, _, line)) and words.warns_of_blade(line)
 }
 
+// This is the only part of a heading that can be too wide for a page, if the sizes have many
+// digits.
+fn sizes_lines(pair: Pair, width: F64) -> List<Text> {
+  lines: List<Text> = ["Sizes: {words.sizes(pair)}.", words.sawing(pair)]
+  together = lines.join(" ")
+  if Type.note.width_of(together) <= width { [together] } else { lines }
+}
+
 pub fn heading(pair: Pair, paging: [Text] = [], width: F64 = F64.infinity()) -> Figure {
   claim if pair.request.sizes.blade > 0.6 { ends_with_blade_warning(result) }
 
   var figure = Figure { role: "heading" }
   figure.add_below(:heading, 0.0, "{words.part_name(pair.gear)} and {words.part_name(pair.mate)}")
-
-  // No other line can be wider than a page, however many digits the sizes have.
-  sizes = "Sizes: {words.sizes(pair)}."
-  together = "{sizes} {words.sawing(pair)}"
-  if Type.note.width_of(together) <= width {
-    figure.add_below(:note, 0.0, together)
-  } else {
-    figure.add_below(:note, 0.0, sizes)
-    figure.add_below(:note, 0.0, words.sawing(pair))
-  }
-
+  for line in sizes_lines(pair, width) { figure.add_below(:note, 0.0, line) }
   for line in [words.drilling(pair), words.motion(pair)] + words.remarks(pair, paging) {
     figure.add_below(:note, 0.0, line)
   }
