@@ -1,5 +1,5 @@
 #!/bin/sh
-# Draws the largest pair of each kind with the built program, $PROGRAM.
+# Draws the largest pair of each kind, and the most pages, with the built program, $PROGRAM.
 set -eu
 
 expect_drawn() {
@@ -12,3 +12,14 @@ expect_drawn() {
 expect_drawn 10000:10000 'Drill the axles 1000000.00 mm apart.'
 expect_drawn 9000:ring10000 "Drill the axle 50000.00 mm from the ring's center."
 expect_drawn 10000:rack10000 'Each turn moves the rack 3141592.65 mm'
+
+# The most teeth on nearly the most pages, and a pair that's far over the limit.
+"$PROGRAM" 10000:10000,module=0.21,play=0,blade=0.1,spokes=100 --paper a3 --out big.html 2> summary
+grep -qF 'The 10000-tooth gear takes 48 pages, 8 across by 6 down.' summary
+grep -qF 'Page 97 of 97' big.html
+
+code=0
+"$PROGRAM" 10000:rack10000 --module 100 --paper a4 > out.html 2> summary || code=$?
+test "$code" = 1
+grep -qF 'the 10000-tooth gear would take 22061290 pages' summary
+test ! -s out.html
