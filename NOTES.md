@@ -37,11 +37,12 @@
 - The first of a pair is always a plain gear.
 - Tooth counts go from 3 to 10,000, modules from 0.1 to 100 mm, spokes up to 100, and other lengths up to 1,000 mm. The axle, hub, rim and spoke width are at least 0.1 mm.
 - With `--paper`, a page has a 10 mm margin, and inside that a 15 mm footer with the ruler, the page's number, and the pair's place and counts. The rest is the window.
-- A template is measured over the middle of its saw lines, to 0.001 mm. If it fills the window, the ink that would spill into the margin is left off.
+- A template is measured over the middle of its saw lines, to 0.001 mm. If it fills its pages, what would spill into a margin is left off: the outer half of a line's ink, or the tips of crosshairs that stick out past the teeth.
 - A template is turned a quarter turn only if that saves pages. Its captions go under it, or if there's no room there, where they're clear of its lines, which may be on the wood.
 - Each pair starts a new page with its heading. Each figure goes on the first of the pair's pages that has room for it, and split templates come after those pages.
 - A split template gets every page of its grid, even one that none of its lines cross. Its captions are on the first. Twins are both printed, and share one line in the summary.
 - A split template is set so that the seams miss its center, if its pages have room to spare. Trim lines and crosses are green, and are painted under the template's lines.
+- On a page, a heading's line of sizes is broken in two if it's too wide.
 - A meshed view that's too large for the window is shrunk, and never turned. Its words keep their size.
 - A pair is rejected if a template would take over 50 pages. If both would, the rejection names the one that takes more.
 - Pages can't be saved under a name that ends in `.svg`, in either letter case.

@@ -1,6 +1,6 @@
 # Gear Cutting Templates
 
-`gears` draws full-size templates for wooden involute gears, ring gears and racks, to glue on a board and cut with a scroll saw. For each pair, the SVG has:
+`gears` draws full-size templates for wooden involute gears, ring gears and racks, to glue on a board and cut with a scroll saw. The drawing is one SVG sheet, or pages for a home printer. For each pair, it has:
 
 - a template for each part, with spokes and an axle hole where they belong
 - on a ring's template, four dashed blue marks across the rim. Don't saw them. Once the middle has fallen out, join opposite marks to find the center.
@@ -14,6 +14,7 @@ Build it with `stet build -o gears`. Then:
     ./gears 12:36 -o plan.svg
     ./gears 10:ring40 14:rack12 --module 5 --play 0.5 --blade 0.4 -o plan.svg
     ./gears 8:64,module=3,spokes=6 9:27,play=0.2,blade=0 > clock.svg
+    ./gears 8:48 8:60 10:40 --paper a4 -o plan.html
 
 A pair is two tooth counts: `12:36` for two gears, `10:ring40` for a gear inside a ring, or `14:rack12` for a gear on a rack. An option applies to every pair, and a pair can have its own value after a comma. Lengths are in millimeters.
 
@@ -38,9 +39,20 @@ The drawing goes to standard output, or to the file after `-o`. A summary goes t
       The 12-tooth gear is shifted out 1.19 mm to avoid undercut.
       The 12-tooth gear is solid, as it has no room for 5 spokes.
 
-Print at 100%, and measure the ruler at the top. The drawing is one sheet, as large as it has to be, so use your printer's poster or tile setting.
+Print at 100%, and measure the ruler at the top. Without `--paper`, the drawing is one sheet, as large as it has to be.
 
-A pair is rejected if one tooth would let go before the next takes over, the blade can't turn between the teeth, a gear's tips would hit its ring's, or the axle hole would cut through the roots. Then nothing is drawn, and the exit code is 1. It's 2 for a wrong command line, and 3 if the drawing can't be written. If standard output is a pipe whose reader stops early, as with `| head`, the program ends quietly with 141, like other commands.
+A pair is rejected if one tooth would let go before the next takes over, the blade can't turn between the teeth, a gear's tips would hit its ring's, the axle hole would cut through the roots, or with `--paper`, a template would take over 50 pages. Then nothing is drawn, and the exit code is 1. It's 2 for a wrong command line, and 3 if the drawing can't be written. If standard output is a pipe whose reader stops early, as with `| head`, the program ends quietly with 141, like other commands.
+
+## Printing on pages
+
+`--paper` takes `a4`, `letter`, `a3` or `tabloid`, in either letter case, for the whole run. The drawing is then one HTML document, so it can't be saved under a name ending in `.svg`. The summary says which templates are split, and how many pages there are.
+
+1. Open the file in a browser, and print it on that paper, on one side, at 100%. Don't choose "fit to page", and leave the margins at their default or at none. Each page has its own 10 mm margin.
+2. Check that the ruler in each page's footer is 100 mm long.
+3. Lay out a split template's pages by the row and column in their footers. Neighbors overlap by 10 mm.
+4. At each seam, trim one page on the green dashes. Lay it over its neighbor so that the halves of both green crosses meet, and tape it. Don't saw the green lines.
+
+Each pair starts a new page. A template is always full size, and is only split if it won't fit on one page, either upright or turned a quarter turn. A meshed view that's too large is shrunk and labeled "not to scale", but its dimensions are true.
 
 ## What's proved, and what's only tested
 
@@ -59,7 +71,9 @@ If one of the last two ever failed, that would be a bug, and the program would s
 - Each part of an accepted pair is given flanks that go down as far as its mate's tips come. That the outline follows them, and that the spacing and the teeth's width give the requested play, is only tested.
 - Each gear of an accepted pair is shifted far enough that a 20° rack wouldn't undercut it. The shift that's worked out is the least that does that, and is 0 from 18 teeth up. That a pair uses no more than that, and that the outline follows the shift, are only tested.
 - A rejection never blames the axle if its hole is inside the roots of each of the pair's gears, whichever comes first. Finding the roots, and the limit that a rejection gives, are only tested.
-- A pair whose blade is over 0.6 mm is given a heading that ends with the warning. The number in it, its place on the page and in the summary, and that other pairs get none are only tested.
+- A pair whose blade is over 0.6 mm is given a heading that ends with the warning, on one sheet or on pages. The number in it, its place on the page and in the summary, and that other pairs get none are only tested.
+- The grid that's chosen for a template is large enough for it, with 10 mm overlaps, and no grid of fewer pages is. It's turned only if that saves pages, and it's one page if the template fits the window either way. Measuring the template and the window, and drawing on that grid, are only tested.
+- A pair is only given pages if neither template's grid has over 50. That it's accepted right up to 50 is only tested.
 - The band that cutouts come from leaves the chosen thickness at the hub and the rim, and at most 0.02 mm more.
 - If any pair is rejected, no drawing is printed or saved, and the exit code is 1. The same goes for a pair that can't be read, with 2. Once the command line is read, the exit code is only 0 if the drawing was written, and it's 3 if the write returns an error. A closed pipe on standard output ends the program before that, which is only tested.
 
@@ -73,6 +87,9 @@ If one of the last two ever failed, that would be a bug, and the program would s
 - A sawn ring keeps all four marks, lines through opposite ones cross at its center, and none is painted over a saw line.
 - The ruler, the templates' labels and the dimensions agree with what's drawn, and a shift is never given as 0.00 mm.
 - Every pair is on the page at full size, no figure covers another, and no template's line is painted over. The width of text is estimated, since the viewer chooses the font.
+- A split template's pages are joined on their crosses, and show just the lines of the single sheet, to within about 0.001 mm. Trim lines and crosses are painted under those lines.
+- Every page has its ruler and its footer, and nothing is printed in a margin. Other figures are whole and don't cover each other, captions are clear of lines, and a shrunk view keeps its dimensions.
+- Chromium prints as many sheets as the summary says, of the right paper. That test is skipped without Chromium, and no other browser is tried.
 - Flanks follow an unwinding string, and shifts and distances match gear handbooks.
 - A rack's tip cuts into an unshifted small gear, and misses the shifted one.
 

@@ -268,3 +268,12 @@ test "an unknown paper, or pages saved as .svg, is a wrong command line" with sc
     expect unknown.stderr.contains("a4, letter, a3 or tabloid")
   })
 }
+
+test "the help tells how to print and join pages" with scenarios {
+  with_tool(() => {
+    help = run_command("--help").stdout
+    for words in ["--paper NAME", "a4, letter, a3 or tabloid", "at 100%", "match the crosses"] {
+      expect help.contains(words)
+    }
+  })
+}
