@@ -88,7 +88,8 @@ fn on_one_sheet(pairs: [Pair]) -> Output {
 fn on_pages(plans: [Plan], chosen: Paper) -> Output {
   bound = booklet.bind(plans, chosen)
   var summary = plans.map(each_plan => words.summary(each_plan.pair, each_plan.remarks()))
-  summary.push("Print {bound.pages.with_noun("page", "pages")} on {chosen.title} paper, at 100%.")
+  noun = if bound.pages == 1 { "page" } else { "pages" }
+  summary.push("Print {bound.pages} {noun} on {chosen.title} paper, at 100%.")
   Output { drawing: bound.html, summary }
 }
 
