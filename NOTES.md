@@ -1,5 +1,8 @@
 # Notes
 
+## Open questions
+- Should a distance be allowed to undercut a gear? The ticket allows one module either way, but closer axles can shift a gear in so far that a rack would undercut it, against rule 5. The rule is kept, for gears of any size, so such a pair is rejected, with the least distance that would do. `20:20` goes down to 79.30 mm and not 76, and two gears under 18 teeth can only be moved apart. A gear of 40 teeth or more is never undercut this way.
+
 ## Rules that must always hold
 1. Every part's outline is one closed path, which never crosses itself, with exactly the number of teeth that I asked for.
 2. I'm never given a pair in which one tooth lets go before the next takes over.
@@ -13,6 +16,7 @@
 10. Pages joined on their crosses give exactly the template of the single sheet: full size, with no line lost or moved.
 11. A template that can fit on one page is never split.
 12. Nothing is printed in a margin, and every page has its ruler.
+13. A pair that's drawn for my distance turns at just that distance, with the play that I asked for.
 
 ## Other rules that a user would notice
 - Tooth size is the module in millimeters: the pitch diameter divided by the tooth count.
@@ -20,9 +24,12 @@
 - Blade width is the width of the cut, and not the blade's depth from teeth to back. There's no `--kerf`. A template's line runs half of that width out in the waste.
 - When a pair's blade is over 0.6 mm, its summary and its heading end with a warning. It's still drawn, with exit code 0.
 - The pressure angle is always 20°.
-- A gear under 18 teeth is shifted by the least that would clear a rack, whatever its real mate is.
-- A shift that would print as "0.00 mm" is given as "less than 0.01 mm".
-- Shifted gears sit farther apart than standard ones. A ring or a rack gives way by its gear's shift instead.
+- A gear under 18 teeth is shifted by the least that would clear a rack, whatever its real mate is, unless it's the one that's shifted to fit a distance.
+- A shift that would print as "0.00 mm" is given as "less than 0.01 mm". If it's to fit a distance, the summary and the heading have no line for it.
+- Gears that are shifted out sit farther apart than standard ones. A ring or a rack gives way by its gear's shift instead.
+- A distance's limit of one module is measured from the exact usual distance, and not from the rounded one that's printed.
+- A pair gets one reason for its rejection. A distance that's over a module away comes first, and undercut comes after the reasons about teeth, blade and axle.
+- Two gears with the same count aren't twins once one is shifted to fit a distance, so each has its own lines and close-up.
 - Each part of a pair is thinned by half of the play.
 - A tip is shortened if it would be under a quarter of a module wide, or would dig into its mate below the involute.
 - The bottom of each gap is one round curve, which starts where the mate's tips stop. So each part is cut for its own mate, and the same tooth count may differ a little between pairs.
