@@ -103,12 +103,13 @@ pub fn Form.height_after(self, travel: F64) -> F64 {
 pub fn Form.full_height(self) -> F64 { @module + @shift }
 
 // The highest tip, up to `limit`, that's wide enough not to chip. It's none if the tooth is too
-// thin even on the pitch line.
+// thin even on the pitch line, or on a gear that's shifted in, as far below that as it's shifted.
 pub fn Form.sturdy_tip(self, limit: F64) -> F64? {
   narrowest = narrowest_tip * @module
-  if @width(0.0) < narrowest { return none }
+  lowest = if @kind is :gear { min(@shift, 0.0) } else { 0.0 }
+  if @width(lowest) < narrowest { return none }
   if @width(limit) >= narrowest { return limit }
-  last_where(0.0, limit, height => @width(height) >= narrowest)
+  last_where(lowest, limit, height => @width(height) >= narrowest)
 }
 
 // Finds where `holds` stops being true, given that it's true at `low` and false at `high`.

@@ -34,3 +34,14 @@ test "a tip is lowered only if it would chip" {
 
   expect Form { ..standard(:gear, 20), thinning: 1.4 }.sturdy_tip(1.0) is none
 }
+
+test "a gear that's shifted in may have its whole tooth below the pitch line" {
+  sunk = Form { ..standard(:gear, 200), shift: -1.5, thinning: 0.4 }
+  expect sunk.width(0.0) < 0.25 and sunk.sturdy_tip(-0.5) == -0.5
+
+  thin = Form { ..sunk, thinning: 0.9 }
+  tip = thin.sturdy_tip(-0.5) else panic("the tooth is wide lower down")
+  expect -1.5 < tip < -0.5 and thin.width(tip).is_near(0.25, 1e-9)
+
+  expect Form { ..sunk, thinning: 1.4 }.sturdy_tip(-0.5) is none
+}
