@@ -4,6 +4,9 @@ import ./form { Form, involute, pressure_angle }
 import ./part { Part }
 import ./request { Request }
 
+// Two distances that differ by no more than this are the same but for rounding.
+const rounding = 1e-9
+
 pub type Pair {
   pub readonly request: Request,
   pub readonly gear: Part,
@@ -43,6 +46,7 @@ pub type Rejection =
   | blade_too_wide(widest: F64)
   | axle_too_wide(widest: F64)
   | ring_too_small
+  | too_far(usual: F64, most: F64)
 
 // Two gears that are shifted outward sit farther apart, and push on each other at a steeper angle.
 data Spacing {
@@ -51,9 +55,14 @@ data Spacing {
   slack: F64 = 0.0,    // The string between the two pitch circles.
 }
 
+// How far apart two gears would sit if neither were shifted.
+fn standard_distance(request: Request) -> F64 {
+  F64(request.teeth + request.mate_teeth) * request.sizes.module / 2.0
+}
+
 fn spacing(request: Request, total_shift: F64) -> Spacing {
   if total_shift == 0.0 { return Spacing {} }
-  standard = F64(request.teeth + request.mate_teeth) * request.sizes.module / 2.0
+  standard = standard_distance(request)
   wanted = involute(pressure_angle) + total_shift * pressure_angle.tan() / standard
   angle = form.last_where(pressure_angle, pi / 2.0, trial => involute(trial) <= wanted)
   stretch = pressure_angle.cos() / angle.cos()
@@ -62,6 +71,54 @@ fn spacing(request: Request, total_shift: F64) -> Spacing {
     stretch,
     slack: standard * (stretch * angle.sin() - pressure_angle.sin()),
   }
+}
+
+// How far each part is shifted, and the spacing at which they then run.
+data Setting { shift: F64, mate_shift: F64, apart: Spacing }
+
+fn usual_setting(request: Request) -> Setting {
+  // A ring or a rack can't be undercut, so it gives way by as much as its gear is shifted.
+  shift = form.shift_against_undercut(request.teeth, request.sizes.module)
+  mate_shift = match request.mate {
+    :gear => form.shift_against_undercut(request.mate_teeth, request.sizes.module)
+    :ring | :rack => -shift
+  }
+
+  Setting { shift, mate_shift, apart: spacing(request, shift + mate_shift) }
+}
+
+// The gear with more teeth is shifted to fit a distance, or the second if they're equal.
+fn fits_first(request: Request) -> Bool { request.teeth > request.mate_teeth }
+
+// Works `spacing` backward, from a distance to the shift that gives it.
+fn setting_at(request: Request, usual: Setting, distance: F64) -> Setting {
+  standard = standard_distance(request)
+  stretch = distance / standard
+  angle = (pressure_angle.cos() / stretch).acos()
+  total_shift = (involute(angle) - involute(pressure_angle)) * standard / pressure_angle.tan()
+  apart = Spacing {
+    spread: distance - standard,
+    stretch,
+    slack: distance * angle.sin() - standard * pressure_angle.sin(),
+  }
+
+  if fits_first(request) {
+    return Setting { ..usual, shift: total_shift - usual.mate_shift, apart }
+  }
+
+  Setting { ..usual, mate_shift: total_shift - usual.shift, apart }
+}
+
+fn setting(request: Request) -> Setting {
+  usual = usual_setting(request)
+  distance = request.sizes.distance else return usual
+  usual_distance = standard_distance(request) + usual.apart.spread
+  moved = (distance - usual_distance).abs()
+  most = request.sizes.module
+  if not (moved <= most + rounding) { fail Rejection.too_far(usual_distance, most) }
+
+  // Rounding mustn't tell twins apart.
+  if moved <= rounding { usual } else { setting_at(request, usual, distance) }
 }
 
 // A tip is full height unless it would chip, or dig into the other gear below its involute.
@@ -149,14 +206,7 @@ pub fn design(request: Request) -> Pair {
   module = sizes.module
   if request.mate is :ring and request.mate_teeth <= request.teeth { fail Rejection.ring_too_small }
 
-  // A ring or a rack can't be undercut, so it gives way by as much as its gear is shifted.
-  shift = form.shift_against_undercut(request.teeth, module)
-  mate_shift = match request.mate {
-    :gear => form.shift_against_undercut(request.mate_teeth, module)
-    :ring | :rack => -shift
-  }
-
-  apart = spacing(request, shift + mate_shift)
+  Setting { shift, mate_shift, apart } = setting(request)
   thinning = sizes.play / 2.0 / apart.stretch
   gear_form = Form { kind: :gear, teeth: request.teeth, module, shift, thinning }
   mate_form = Form { ..gear_form, kind: request.mate, teeth: request.mate_teeth, shift: mate_shift }

@@ -16,12 +16,19 @@ pub data Sizes {
   rim: Thickness = 8.0,
   spokes: Spokes = 5,
   spoke_width: Thickness = 8.0,
+  distance: Thickness? = none,  // Between the axles, if it isn't to be the usual one.
 }
 
 // The first of a pair is always a plain gear.
 pub data Request { teeth: Teeth, mate: Kind, mate_teeth: Teeth, sizes: Sizes = Sizes {} }
+  where sizes.distance is none or mate is :gear
 
-pub type Mistake = bad_counts | bad_teeth | unknown_size(Text) | bad_size(Text, range: Text)
+pub type Mistake =
+  | bad_counts
+  | bad_teeth
+  | unknown_size(Text)
+  | bad_size(Text, range: Text)
+  | distance_for(Kind)
 
 pub fn Mistake.message(self) -> Text {
   match self {
@@ -29,6 +36,7 @@ pub fn Mistake.message(self) -> Text {
     :bad_teeth => "a tooth count has to be from 3 to 10,000"
     :unknown_size(name) => "there's no size named '{name}'"
     :bad_size(name, range) => "expected {name}= and then {range}"
+    :distance_for(mate) => "a distance is only for two gears, and not for a {mate.noun}"
   }
 }
 
@@ -68,6 +76,7 @@ fn Sizes.set(edit self, name: Str, value: Str) {
     "rim" => @rim = parse_thickness(name, value)
     "spokes" => @spokes = parse_spokes(name, value)
     "spoke-width" => @spoke_width = parse_thickness(name, value)
+    "distance" => @distance = parse_thickness(name, value)
     else => fail Mistake.unknown_size(name)
   }
 }
@@ -88,6 +97,7 @@ pub fn parse(text: Str, defaults: Sizes) -> Request {
     }
   }
 
+  if sizes.distance is not none and mate is not :gear { fail Mistake.distance_for(mate) }
   Request { teeth, mate, mate_teeth, sizes }
 }
 

@@ -1,6 +1,7 @@
 test "a pair's name reads back" (teeth: Teeth, mate: Kind, mate_teeth: Teeth, sizes: Sizes) {
-  request = Request { teeth, mate, mate_teeth, sizes }
-  expect parse(request.name(), sizes) == request
+  shared = Sizes { ..sizes, distance: if mate is :gear { sizes.distance } else { none } }
+  request = Request { teeth, mate, mate_teeth, sizes: shared }
+  expect parse(request.name(), shared) == request
 }
 
 test "a pair's own sizes replace the shared ones" {
@@ -9,6 +10,13 @@ test "a pair's own sizes replace the shared ones" {
   expect parse("12:36,hub=3,spokes=0,spoke-width=4", Sizes {}).sizes
     == Sizes { hub: 3.0, spokes: 0, spoke_width: 4.0 }
   expect parse("12:36,play=1", Sizes { module: 7.0 }).sizes == Sizes { module: 7.0, play: 1.0 }
+  expect parse("12:36,distance=96", Sizes { distance: 100.0 }).sizes == Sizes { distance: 96.0 }
+}
+
+test "a distance is only for two gears" {
+  counts = each("10:ring40", "14:rack12")
+  expect parse("{counts},distance=60", Sizes {}) fails :distance_for(_)
+  expect parse(counts, Sizes { distance: 60.0 }) fails :distance_for(_)
 }
 
 test "mistakes are refused" {
@@ -28,6 +36,9 @@ test "mistakes are refused" {
     "rim=0",
     "axle=x",
     "spokes=1",
+    "distance=0.09",
+    "distance=1000.1",
+    "distance",
   )
   expect parse("12:36,{size}", Sizes {}) fails :bad_size(_, _)
 }

@@ -240,3 +240,21 @@ test "a pair is accepted right up to the point where its sawn teeth would let go
   expect measured_contact(with_play(wanted, most)).is_near(1.0, 0.002)
   expect_to_roll_once_sawn(with_play(wanted, most), 9)
 }
+
+test "templates for a chosen distance turn at just that distance, with the play asked for" {
+  (counts, distance) = each(
+    ("10:30", 80.0),
+    ("8:32", 80.0),
+    ("36:12", 96.0),
+    ("12:36", 100.0),
+    ("24:24", 97.0),
+    ("20:40", 116.0),
+    ("20:40", 124.0),
+    ("60:7", 132.3),
+  )
+  sizes = each("play=0,blade=0", "play=0.8,blade=0.5")
+  wanted = request.parse("{counts},distance={distance},{sizes}", Sizes {})
+  expect sawn(wanted).distance == distance
+  expect_to_roll_once_sawn(wanted, 6)
+  expect measured_contact(wanted).is_near(pair.design(wanted).contact(), 0.005)
+}

@@ -283,7 +283,8 @@ test "any sizes in range are drawn or rejected" (
   mate_teeth: SomeTeeth,
   sizes: Sizes,
 ) {
-  expect_drawn_or_rejected(Request { teeth, mate, mate_teeth, sizes })
+  distance = if mate is :gear { each(none, sizes.distance) } else { none }
+  expect_drawn_or_rejected(Request { teeth, mate, mate_teeth, sizes: Sizes { ..sizes, distance } })
 }
 
 test "the ends of the ranges are drawn or rejected" {

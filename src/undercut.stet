@@ -13,6 +13,9 @@ import ./words
 const shown_module = 15.0
 const steps = 40
 
+// A gear with this many teeth needs no shift against undercut.
+const fewest_unshifted = 18
+
 // The lowest height that a rack's tip comes to.
 fn rack_reach(gear: Part) -> F64 { gear.form.shift - gear.form.module }
 
@@ -90,9 +93,9 @@ fn add_tooth(edit figure: Figure, gear: Part, x: F64) {
   figure.add_width(ends[0], ends[1], ends[0].y, words.mm(2.0 * right.x), lift: -4.0)
 }
 
-// Returns none for a part that didn't need shifting.
+// Returns none for a part that wouldn't be undercut without a shift.
 pub fn draw(gear: Part) -> Figure? {
-  if gear.form.shift <= 0.0 { return none }
+  if gear.form.kind is not :gear or gear.form.teeth >= fewest_unshifted { return none }
   apart = 1.9 * shown_module
   var figure = Figure { role: "undercut" }
   add_tooth(edit figure, unshifted(gear), -apart)

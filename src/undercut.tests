@@ -106,3 +106,14 @@ test "the close-up has the bitten tooth first, and gives each root's true width"
     .map(radius => 2.0 * radius * (angle_across(gear.edge, radius) / 2.0).sin())
   expect widths.min() is some(thinnest) and thinnest.is_near(numbers_in(close_up.texts[1])[0], 0.02)
 }
+
+test "only gears under 18 teeth get a close-up, whichever way a distance shifts the others" {
+  (text, small_gears) = each(
+    ("12:36,distance=100", 1),
+    ("36:12,distance=96", 1),
+    ("18:18,distance=73", 0),
+    ("17:17,distance=69", 2),
+    ("20:rack9", 0),
+  )
+  expect printout.with_role(drawn(text), "undercut").size == small_gears
+}

@@ -124,5 +124,7 @@ pub fn why_rejected(rejection: Rejection) -> Text {
     :axle_too_wide(widest) => "the axle hole would cut through the roots. "
       + "Use an axle well under {rounded_down(widest)} mm, or a larger module"
     :ring_too_small => "the gear's tips would hit the ring's. Give the ring more teeth"
+    :too_far(usual, most) => "the axles are usually {mm(usual)} apart, "
+      + "and can only be moved {mm(most)}. Use a different module"
   }
 }
