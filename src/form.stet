@@ -45,7 +45,15 @@ pub fn shift_against_undercut(teeth: Teeth, module: F64) -> F64 {
   claim clears_a_rack(teeth, module, result)
   claim if teeth >= 18 { result == 0.0 } else { not clears_a_rack(teeth, module, result - 1e-6) }
 
-  max(1.0 - F64(teeth) * pressure_angle.sin().powi(2) / 2.0, 0.0) * module
+  max(least_shift(teeth), 0.0) * module
+}
+
+// In modules. It's negative from 18 teeth up, as those gears can be shifted in.
+fn least_shift(teeth: Teeth) -> F64 { 1.0 - F64(teeth) * pressure_angle.sin().powi(2) / 2.0 }
+
+// Whether a gear with this shift is safe from undercut.
+pub fn is_enough_shift(teeth: Teeth, module: F64, shift: F64) -> Bool {
+  shift >= least_shift(teeth) * module
 }
 
 // The distance from one tooth to the next, along the pitch line.

@@ -47,6 +47,7 @@ pub type Rejection =
   | axle_too_wide(widest: F64)
   | ring_too_small
   | too_far(usual: F64, most: F64)
+  | undercut(teeth: Int, closest: F64)
 
 // Two gears that are shifted outward sit farther apart, and push on each other at a steeper angle.
 data Spacing {
@@ -119,6 +120,25 @@ fn setting(request: Request) -> Setting {
 
   // Rounding mustn't tell twins apart.
   if moved <= rounding { usual } else { setting_at(request, usual, distance) }
+}
+
+fn avoids_undercut(request: Request, chosen: Setting) -> Bool {
+  module = request.sizes.module
+  form.is_enough_shift(request.teeth, module, chosen.shift)
+    and form.is_enough_shift(request.mate_teeth, module, chosen.mate_shift)
+}
+
+// Moving the axles closer shifts a gear in, which can only go so far.
+fn check_undercut(request: Request, chosen: Setting) {
+  distance = request.sizes.distance else return
+  if avoids_undercut(request, chosen) { return }
+
+  usual = usual_setting(request)
+  closest = form.last_where(standard_distance(request) + usual.apart.spread, distance, trial => {
+    avoids_undercut(request, setting_at(request, usual, trial))
+  })
+
+  fail Rejection.undercut(max(request.teeth, request.mate_teeth), closest)
 }
 
 // A tip is full height unless it would chip, or dig into the other gear below its involute.
@@ -206,7 +226,8 @@ pub fn design(request: Request) -> Pair {
   module = sizes.module
   if request.mate is :ring and request.mate_teeth <= request.teeth { fail Rejection.ring_too_small }
 
-  Setting { shift, mate_shift, apart } = setting(request)
+  chosen = setting(request)
+  Setting { shift, mate_shift, apart } = chosen
   thinning = sizes.play / 2.0 / apart.stretch
   gear_form = Form { kind: :gear, teeth: request.teeth, module, shift, thinning }
   mate_form = Form { ..gear_form, kind: request.mate, teeth: request.mate_teeth, shift: mate_shift }
@@ -218,6 +239,7 @@ pub fn design(request: Request) -> Pair {
   contact = contact_ratio(gear, mate, apart.spread)
   if not (contact >= 1.0) { fail Rejection.lets_go(contact) }
   check_fit(gear, mate, sizes)
+  check_undercut(request, chosen)
   Pair { request, gear, mate, spread: apart.spread }
 }
 

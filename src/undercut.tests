@@ -117,3 +117,28 @@ test "only gears under 18 teeth get a close-up, whichever way a distance shifts 
   )
   expect printout.with_role(drawn(text), "undercut").size == small_gears
 }
+
+fn design_at(counts: Str, distance: F64) -> pair.Pair {
+  printout.designed("{counts},distance={distance}")
+}
+
+test "axles can be moved closer right up to where a rack's tip would cut into a gear" {
+  (counts, too_close) = each(("20:20", 78.5), ("12:14", 53.0), ("25:9", 68.0), ("18:8", 53.0))
+  _ = design_at(counts, too_close) catch :undercut(teeth, closest) {
+    expect design_at(counts, closest - 1e-6) fails :undercut(_, _)
+    tightest = design_at(counts, closest + 1e-6)
+    gear = if tightest.mate.form.teeth == teeth { tightest.mate } else { tightest.gear }
+    expect gear.form.teeth == max(tightest.request.teeth, tightest.request.mate_teeth)
+    expect bite(gear) is none
+    expect bite(Part { ..gear, form: Form { ..gear.form, shift: gear.form.shift - 0.05 } })
+      is not none
+    return
+  }
+
+  panic("a distance that undercuts a gear was accepted")
+}
+
+test "a gear of 40 teeth can be moved in a whole module, whatever its mate" {
+  counts = "{each(6..=40)}:40"
+  expect design_at(counts, printout.designed(counts).distance() - 4.0) succeeds
+}

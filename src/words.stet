@@ -22,6 +22,8 @@ pub fn shift(gear: Part) -> Text {
 // For limits, where rounding up would make a number that fails look like one that passes.
 fn rounded_down(number: F64) -> Text { ((number * 100.0).floor() / 100.0).to_fixed(2) }
 
+fn rounded_up(number: F64) -> Text { ((number * 100.0).ceil() / 100.0).to_fixed(2) }
+
 pub fn part_name(part: Part) -> Text { "{part.form.teeth}-tooth {part.form.kind.noun}" }
 
 pub fn sizes(pair: Pair) -> Text {
@@ -126,5 +128,7 @@ pub fn why_rejected(rejection: Rejection) -> Text {
     :ring_too_small => "the gear's tips would hit the ring's. Give the ring more teeth"
     :too_far(usual, most) => "the axles are usually {mm(usual)} apart, "
       + "and can only be moved {mm(most)}. Use a different module"
+    :undercut(teeth, closest) => "the {teeth}-tooth gear would be undercut at that distance. "
+      + "Use at least {rounded_up(closest)} mm, or a smaller module"
   }
 }

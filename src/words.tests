@@ -31,6 +31,20 @@ test "the blade and the axle that a rejection suggests are accepted" {
   panic("a size of 1,000 mm was accepted")
 }
 
+test "the distance that a rejection for undercut suggests is the least that's accepted" {
+  (counts, distance, teeth, least) = each(("20:20", 78, 20, 79.3), ("14:12", 53, 14, 53.73))
+  _ = designed("{counts},distance={distance}") catch pair.Rejection(rejection) {
+    expect why_rejected(rejection)
+      == "the {teeth}-tooth gear would be undercut at that distance. "
+        + "Use at least {least.to_fixed(2)} mm, or a smaller module"
+    expect designed("{counts},distance={least}") succeeds
+    expect designed("{counts},distance={least - 0.01}") fails :undercut(_, _)
+    return
+  }
+
+  panic("a distance that undercuts a gear was accepted")
+}
+
 // Whether some words start with a length that's true of `length`. Only nothing may be called 0.
 fn is_true_of(words: Str, length: F64) -> Bool {
   if words.starts_with("less than 0.01 mm") { return 0.0 < length < 0.005 }
