@@ -255,6 +255,12 @@ pub fn Pair.distance(self) -> F64 {
   }
 }
 
+// The gear that's shifted to fit a distance, if one was chosen.
+pub fn Pair.fitted_gear(self) -> Part? {
+  if @request.sizes.distance is none { return none }
+  if fits_first(@request) { @gear } else { @mate }
+}
+
 // Both parts, or just one if they're twins.
 pub fn Pair.distinct_parts(self) -> List<Part> {
   if @gear == @mate { [@gear] } else { [@gear, @mate] }

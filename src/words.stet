@@ -56,6 +56,18 @@ pub fn motion(pair: Pair) -> Text {
   "{gearing}, with {rounded_down(pair.contact())} teeth in contact on average."
 }
 
+fn remark_on_shift(pair: Pair, part: Part) -> Text? {
+  outward = part.form.shift
+  if pair.fitted_gear() == part {
+    if outward.abs() < 0.005 { return none }
+    way = if outward > 0.0 { "out" } else { "in" }
+    return "The {part_name(part)} is shifted {way} {mm(outward.abs())} to fit the distance."
+  }
+
+  if outward <= 0.0 { return none }
+  "The {part_name(part)} is shifted out {shift(part)} to avoid undercut."
+}
+
 fn remark_on_body(gear: Part, chosen: Sizes) -> Text? {
   around_axle = gear.radius_at(gear.root()) - chosen.axle / 2.0
   if around_axle < chosen.hub {
@@ -77,9 +89,7 @@ pub fn remarks(pair: Pair, paging: [Text] = []) -> List<Text> {
 
   var lines = List<Text>()
   for part in pair.distinct_parts() {
-    if part.form.shift > 0.0 {
-      lines.push("The {part_name(part)} is shifted out {shift(part)} to avoid undercut.")
-    }
+    if remark_on_shift(pair, part) is some(remark) { lines.push(remark) }
 
     // Less than this would print as 0.00.
     shortening = part.form.full_height() - part.tip

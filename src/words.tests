@@ -66,3 +66,28 @@ test "every shift that's given is true, at any scale and wherever it's given" {
   expect given.size == 3
   for words in given { expect is_true_of(words, shift) }
 }
+
+fn shift_lines(text: Str) -> List<Text> {
+  remarks(designed(text)).filter(line => line.contains("shifted"))
+}
+
+test "the gear that's shifted to fit a distance has one line, for its whole shift" {
+  expect shift_lines("32:8,distance=80") == [
+    "The 32-tooth gear is shifted in 2.13 mm to fit the distance.",
+    "The 8-tooth gear is shifted out 2.13 mm to avoid undercut.",
+  ]
+  expect shift_lines("12:12,distance=51") == [
+    "The 12-tooth gear is shifted out 1.19 mm to avoid undercut.",
+    "The 12-tooth gear is shifted out 2.40 mm to fit the distance.",
+  ]
+}
+
+test "a shift to fit a distance has no line if it's under 0.005 mm" {
+  expect shift_lines("20:40,distance={each(119.9951, 120.0, 120.0049)}").is_empty()
+  expect shift_lines("17:17,module=0.5,axle=1,play=0,blade=0,distance=8.506")
+    == ["The 17-tooth gear is shifted out less than 0.01 mm to avoid undercut."]
+
+  (distance, way) = each((119.9949, "in"), (120.0051, "out"))
+  expect shift_lines("20:40,distance={distance}")
+    == ["The 40-tooth gear is shifted {way} 0.01 mm to fit the distance."]
+}
