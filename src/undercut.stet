@@ -52,11 +52,19 @@ fn cuts_in(gear: Part, height: F64) -> Bool {
   rack_tip(gear, slide_to(gear, height)).x < flank.x - 1e-9 * gear.form.module
 }
 
+// A tooth's root is what's inside the base circle. A gear that's shifted far out has little or
+// none of its tooth there, so its root goes up to the foot of the flank.
+fn top_of_root(gear: Part) -> F64 {
+  base = gear.radius_at(0.0) * form.pressure_angle.cos()
+  is_far_out = gear.radius_at((gear.root() + gear.reach) / 2.0) >= base
+  if is_far_out { gear.radius_at(gear.reach) + 1e-6 } else { base }
+}
+
 // The point on the right flank where the root is thinnest.
 fn neck(gear: Part) -> Point {
-  base = gear.radius_at(0.0) * form.pressure_angle.cos()
+  top = top_of_root(gear)
   edge = gear.half_tooth(0.0) + (bite(gear) else [])
-  edge.filter(at => at.length() < base).min_by(at => at.x) else panic("a tooth has a root")
+  edge.filter(at => at.length() < top).min_by(at => at.x) else panic("a tooth has a root")
 }
 
 fn unshifted(gear: Part) -> Part {
@@ -80,7 +88,10 @@ fn add_tooth(edit figure: Figure, gear: Part, x: F64) {
     .map(along => gear.place(along, -2.0 * gear.form.module))
   figure.add(:outline(:light_wood, shown(gear, x, plane.mirrored(gear.half_tooth(0.0)) + body)))
 
-  for path in both_sides(rack_tip_path(gear, rack_reach(gear), 0.3 * gear.form.module)) {
+  // On a gear that's shifted far out, the rack's tip never comes down to the pitch line.
+  lowest = rack_reach(gear)
+  highest = max(0.3 * gear.form.module, lowest + 0.5 * gear.form.module)
+  for path in both_sides(rack_tip_path(gear, lowest, highest)) {
     figure.add(:line(:tip_path, shown(gear, x, path)))
   }
 

@@ -142,3 +142,45 @@ test "a gear of 40 teeth can be moved in a whole module, whatever its mate" {
   counts = "{each(6..=40)}:40"
   expect design_at(counts, printout.designed(counts).distance() - 4.0) succeeds
 }
+
+test "the close-up of a gear that's shifted to fit a distance shows the tooth on its template" {
+  page = drawn(each("12:14,distance=54", "12:15,distance=57.5", "17:17,distance=72"))
+  close_up = printout.with_role(page, "undercut")[1]
+  (_, gear) = workshop.pieces(page, 0.3)
+  said = printout.with_role(page, "heading")[0].texts.first_where(line => line.contains("to fit"))
+    else panic("expected a shift")
+  expect close_up.texts[3] == "Shifted out {numbers_in(said)[0].to_fixed(2)} mm"
+
+  // A module of 4 is shown as 15. The tooth's last points only close its outline.
+  [_, _, _, tooth] = close_up.outlines.map(each => each.points) else panic("expected no red on it")
+  edge = tooth[..tooth.size - steps - 1]
+  tip = edge[edge.size / 2]
+  on_gear = edge.map(at => (at - tip) * (4.0 / 15.0) + point(0.0, gear.tips()))
+  for at in on_gear { expect measure.distance_to(gear.edge, at) <= workshop.slop }
+
+  // Its root is measured on the wood, in the lower part of the tooth.
+  [_, right] = close_up.strokes("measure")[7] else panic("expected an arrow")
+  measured = (right - tip) * (4.0 / 15.0) + point(0.0, gear.tips())
+  expect measure.distance_to(gear.edge, measured) <= workshop.slop
+  expect gear.roots() + 0.5 < measured.length() < gear.roots() + 3.0
+  expect numbers_in(close_up.texts[1])[0].is_near(2.0 * measured.x, 0.01)
+
+  // The path of the rack's tip is long enough to see.
+  paths = close_up.lines.filter(line => line.role != "measure").map(line => line.points)
+  expect paths.size == 4 and paths.all(path => (path[steps] - path[0]).length() > 5.0)
+}
+
+test "a close-up can be drawn at any distance and with any play that's accepted" {
+  (teeth, mate_teeth) = each((5, 10), (5, 17), (8, 8), (12, 15), (17, 17), (5, 400))
+  counts = "{teeth}:{mate_teeth}"
+  usual = printout.designed("{counts},play=0").distance()
+  for moved in plane.spread(-4.0, 4.0, 16) {
+    for play in plane.spread(0.0, 12.0, 24) {
+      text = "{counts},distance={usual + moved},play={play}"
+      accepted = printout.designed(text) catch _ { continue }
+      for gear in accepted.distinct_parts() {
+        expect (draw(gear) is not none) == (gear.form.teeth < 18)
+      }
+    }
+  }
+}
