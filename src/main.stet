@@ -19,6 +19,9 @@ type PairTexts = List<Text> where it.size > 0
 // A PAIR is two tooth counts: 12:36 for two gears, 12:ring48 for a gear inside a ring, or 12:rack20
 // for a gear on a rack. It can have its own sizes, as in 12:36,module=5,play=0.2,blade=0.4.
 //
+// With --distance 80, or as in 10:30,distance=80, the gear with more teeth is shifted in or out to
+// run at that distance. It may be up to one module from the usual one, if no gear is then undercut.
+//
 // With --paper, the drawing is HTML pages, as in --paper a4 -o plan.html. Print them from a browser
 // at 100%, and check each page's ruler. To join a split template, trim a page on the dashes, lay it
 // over its neighbor, and match the crosses.
@@ -36,6 +39,7 @@ data Options {
   rim: Thickness = usual.rim,                  // the wood to leave behind the teeth
   spokes: Spokes = usual.spokes,               // how many spokes, or 0 for solid gears
   spoke_width: Thickness = usual.spoke_width,  // the width of each spoke
+  distance: Thickness?,                        // how far apart the axles are, for two gears only
 }
 
 Options is cli.Cli {
@@ -49,7 +53,8 @@ Options is cli.Cli {
   hub as "--hub MM",
   rim as "--rim MM",
   spokes as "--spokes N",
-  spoke_width as "--spoke-width MM"
+  spoke_width as "--spoke-width MM",
+  distance as "--distance MM"
 }
 
 const rejected: u8 = 1
@@ -66,6 +71,7 @@ fn Options.sizes(self) -> Sizes {
     rim: @rim,
     spokes: @spokes,
     spoke_width: @spoke_width,
+    distance: @distance,
   }
 }
 
