@@ -258,3 +258,63 @@ test "templates for a chosen distance turn at just that distance, with the play 
   expect_to_roll_once_sawn(wanted, 6)
   expect measured_contact(wanted).is_near(pair.design(wanted).contact(), 0.005)
 }
+
+// Plenty of the small pairs are rejected, so this checks that enough of them aren't.
+test "pairs turn smoothly once they're sawn, at each distance that's accepted" {
+  set_time_limit(120s)
+  counts = each("5:17", "9:9", "16:13", "17:17", "19:22", "45:6", "40:41")
+  wanted = request.parse(counts, Sizes { spokes: 0, play: each(0.0, 0.6) })
+  usual = pair.design(with_play(wanted, 0.0)).distance()
+  var accepted = 0
+  for moved in [-3.99, -2.0, -0.5, 0.1, 0.4, 2.0, 3.99] {
+    at_distance = with_distance(wanted, usual + moved)
+    if not is_accepted(at_distance) { continue }
+    expect_to_roll_once_sawn(at_distance, 3)
+    accepted += 1
+  }
+
+  expect accepted >= 2
+}
+
+// To a hundredth of a millimeter, as the drawing gives it.
+fn with_distance(wanted: Request, distance: F64) -> Request {
+  Request { ..wanted, sizes: Sizes { ..wanted.sizes, distance: distance.round_to(2) } }
+}
+
+type SomeTeeth = Int where 7 <= it <= 60
+type Percent = Int where -100 <= it <= 100
+
+test "any templates that are drawn for a distance are uncrossed, and turn at it" (
+  counts: (FewTeeth, SomeTeeth),
+  size: Halves,
+  moved: Percent,
+  play: Tenths,
+  blade: Tenths,
+) {
+  set_time_limit(120s)
+  module = F64(size) / 2.0
+  sizes = Sizes { module, play: 0.0, blade: module * F64(blade) / 15.0, axle: module, spokes: 0 }
+  plain = Request { teeth: counts.0, mate: :gear, mate_teeth: counts.1, sizes }
+  usual = pair.design(plain) catch _ { return }
+  distance = usual.distance() + module * F64(moved) / 100.0
+  wanted = with_distance(with_play(plain, module * F64(play) / 15.0), distance)
+  if not is_accepted(wanted) { return }
+
+  page = sheet.svg([pair.design(wanted)])
+  expect numbers_said(page, "Drill")[0] == wanted.sizes.distance
+  for template in printout.with_role(page, "template") {
+    expect not measure.any_cross(measure.edges(template.outlines[0].points))
+  }
+
+  expect_to_roll_once_sawn(wanted, 5)
+  expect measured_contact(wanted) >= 0.99
+}
+
+test "a distance is accepted right up to the point where the sawn teeth would let go" {
+  (counts, usual) = each(("9:10", 41.1), ("14:7", 44.7))
+  wanted = request.parse(counts, Sizes { play: 1.0 })
+  most = form.last_where(usual + 0.1, usual + 4.0, at => is_accepted(with_distance(wanted, at)))
+  expect pair.design(with_distance(wanted, most + 0.01)) fails :lets_go(_)
+  expect measured_contact(with_distance(wanted, most)).is_near(1.0, 0.005)
+  expect_to_roll_once_sawn(with_distance(wanted, most), 9)
+}

@@ -13,6 +13,11 @@ expect_drawn 10000:10000 'Drill the axles 1000000.00 mm apart.'
 expect_drawn 9000:ring10000 "Drill the axle 50000.00 mm from the ring's center."
 expect_drawn 10000:rack10000 'Each turn moves the rack 3141592.65 mm'
 
+# The most teeth at the largest distance, on a sheet.
+"$PROGRAM" 10000:9999,module=0.1,play=0,blade=0.05,spokes=100 --distance 1000 -o big.svg 2> summary
+grep -qF 'The 10000-tooth gear is shifted out 0.05 mm to fit the distance.' summary
+test "$(tail -n 1 big.svg)" = '</svg>'
+
 # The most teeth on nearly the most pages, and a pair that's far over the limit.
 "$PROGRAM" 10000:10000,module=0.21,play=0,blade=0.1,spokes=100 --paper a3 --out big.html 2> summary
 grep -qF 'The 10000-tooth gear takes 48 pages, 8 across by 6 down.' summary
