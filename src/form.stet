@@ -53,6 +53,11 @@ fn least_shift(teeth: Teeth) -> F64 { 1.0 - F64(teeth) * pressure_angle.sin().po
 
 // Whether a gear with this shift is safe from undercut.
 pub fn is_enough_shift(teeth: Teeth, module: F64, shift: F64) -> Bool {
+  require 0.1 <= module <= 100.0
+
+  claim if result { clears_a_rack(teeth, module, shift) }
+  claim if not result { not clears_a_rack(teeth, module, shift - 1e-4) }
+
   shift >= least_shift(teeth) * module
 }
 

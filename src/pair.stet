@@ -28,6 +28,18 @@ pub type Pair {
   claim @gear.form.module == @request.sizes.module and @mate.form.module == @request.sizes.module
   claim @mate.rim == @request.sizes.rim
 
+  // The two sit at any distance that was chosen.
+  claim if @request.sizes.distance is some(chosen) { is_spread_to(@request, @spread, chosen) }
+
+  // Only the gear with more teeth, or the second of equals, is shifted to fit it.
+  claim if @request.sizes.distance is none or @request.teeth <= @request.mate_teeth {
+    is_usual_shift(@gear.form.teeth, @gear.form.module, @gear.form.shift)
+  }
+  claim if @request.sizes.distance is none or @request.teeth > @request.mate_teeth {
+    @mate.form.kind is not :gear
+      or is_usual_shift(@mate.form.teeth, @mate.form.module, @mate.form.shift)
+  }
+
   // Neither part is undercut.
   claim form.clears_a_rack(@gear.form.teeth, @gear.form.module, @gear.form.shift)
   claim if @mate.form.kind is :gear {
@@ -39,6 +51,12 @@ pub type Pair {
   claim @request.sizes.axle < 2.0 * @gear.radius_at(@gear.root())
   claim if @mate.form.kind is :gear { @request.sizes.axle < 2.0 * @mate.radius_at(@mate.root()) }
   claim if @mate.form.kind is :ring { not tips_collide(@gear, @mate) }
+
+// The least that clears a rack, and 0 from 18 teeth up.
+spec fn is_usual_shift(teeth: Int, module: F64, shift: F64) -> Bool {
+  form.clears_a_rack(teeth, module, shift)
+    and if teeth >= 18 { shift == 0.0 } else { not form.clears_a_rack(teeth, module, shift - 1e-6) }
+}
 
 pub type Rejection =
   | lets_go(contact: F64)
@@ -110,7 +128,28 @@ fn setting_at(request: Request, usual: Setting, distance: F64) -> Setting {
   Setting { ..usual, mate_shift: total_shift - usual.shift, apart }
 }
 
+// Whether two gears that sit `spread` beyond their pitch circles are `distance` apart.
+spec fn is_spread_to(request: Request, spread: F64, distance: F64) -> Bool {
+  radius = F64(request.teeth) * request.sizes.module / 2.0
+  mate_radius = F64(request.mate_teeth) * request.sizes.module / 2.0
+  (mate_radius + radius + spread - distance).abs() <= 1e-6
+}
+
 fn setting(request: Request) -> Setting {
+  claim if request.sizes.distance is none { succeeds }
+  claim if succeeds and request.sizes.distance is some(distance) {
+    is_spread_to(request, result.apart.spread, distance)
+  }
+
+  claim if succeeds and (request.sizes.distance is none or request.teeth <= request.mate_teeth) {
+    is_usual_shift(request.teeth, request.sizes.module, result.shift)
+  }
+
+  claim if succeeds and (request.sizes.distance is none or request.teeth > request.mate_teeth) {
+    request.mate is not :gear
+      or is_usual_shift(request.mate_teeth, request.sizes.module, result.mate_shift)
+  }
+
   usual = usual_setting(request)
   distance = request.sizes.distance else return usual
   usual_distance = standard_distance(request) + usual.apart.spread
@@ -130,6 +169,12 @@ fn avoids_undercut(request: Request, chosen: Setting) -> Bool {
 
 // Moving the axles closer shifts a gear in, which can only go so far.
 fn check_undercut(request: Request, chosen: Setting) {
+  claim if request.sizes.distance is none { succeeds }
+  claim if succeeds and request.sizes.distance is not none {
+    form.clears_a_rack(request.teeth, request.sizes.module, chosen.shift)
+      and form.clears_a_rack(request.mate_teeth, request.sizes.module, chosen.mate_shift)
+  }
+
   distance = request.sizes.distance else return
   if avoids_undercut(request, chosen) { return }
 
@@ -222,6 +267,11 @@ pub fn design(request: Request) -> Pair {
     gear.form.kind is :gear and sizes.axle == request.sizes.axle
   }
 
+  // Without a distance, neither of a distance's rejections is given.
+  claim if request.sizes.distance is none {
+    not fails Rejection.too_far(_, _) and not fails Rejection.undercut(_, _)
+  }
+
   sizes = request.sizes
   module = sizes.module
   if request.mate is :ring and request.mate_teeth <= request.teeth { fail Rejection.ring_too_small }
@@ -247,6 +297,8 @@ pub fn Pair.contact(self) -> F64 { contact_ratio(@gear, @mate, @spread) }
 
 // From the gear's axle to its mate's, or to the center of a ring, or to the back of a rack.
 pub fn Pair.distance(self) -> F64 {
+  claim if @request.sizes.distance is some(chosen) { (result - chosen).abs() <= 1e-6 }
+
   radius = @gear.radius_at(0.0)
   match @mate.form.kind {
     :gear => @mate.radius_at(0.0) + radius + @spread
