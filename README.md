@@ -14,6 +14,7 @@ Build it with `stet build -o gears`. Then:
     ./gears 12:36 -o plan.svg
     ./gears 10:ring40 14:rack12 --module 5 --play 0.5 --blade 0.4 -o plan.svg
     ./gears 8:64,module=3,spokes=6 9:27,play=0.2,blade=0 > clock.svg
+    ./gears 10:30 8:32 --distance 80 -o hands.svg
     ./gears 8:48 8:60 10:40 --paper a4 -o plan.html
 
 A pair is two tooth counts: `12:36` for two gears, `10:ring40` for a gear inside a ring, or `14:rack12` for a gear on a rack. An option applies to every pair, and a pair can have its own value after a comma. Lengths are in millimeters.
@@ -28,6 +29,7 @@ A pair is two tooth counts: `12:36` for two gears, `10:ring40` for a gear inside
 | `--rim` | 8 | The wood behind the roots of the teeth, on rings and racks too. |
 | `--spokes` | 5 | How many spokes, or 0 for solid gears. |
 | `--spoke-width` | 8 | The width of each spoke. |
+| `--distance` | the usual one | How far apart the axles are, from 0.1 to 1,000. It's only for two gears. |
 
 Blade packets use "width" for the depth from teeth to back, and that number gives gears that jam. So measure a test cut. If a pair's blade is over 0.6 mm, it's still drawn, but its summary and its heading end with a warning.
 
@@ -41,7 +43,15 @@ The drawing goes to standard output, or to the file after `-o`. A summary goes t
 
 Print at 100%, and measure the ruler at the top. Without `--paper`, the drawing is one sheet, as large as it has to be.
 
-A pair is rejected if one tooth would let go before the next takes over, the blade can't turn between the teeth, a gear's tips would hit its ring's, the axle hole would cut through the roots, or with `--paper`, a template would take over 50 pages. Then nothing is drawn, and the exit code is 1. It's 2 for a wrong command line, and 3 if the drawing can't be written. If standard output is a pipe whose reader stops early, as with `| head`, the program ends quietly with 141, like other commands.
+A pair is rejected if one tooth would let go before the next takes over, the blade can't turn between the teeth, a gear's tips would hit its ring's, the axle hole would cut through the roots, a chosen distance is too far from the usual one or would undercut a gear, or with `--paper`, a template would take over 50 pages. Then nothing is drawn, and the exit code is 1. It's 2 for a wrong command line, and 3 if the drawing can't be written. If standard output is a pipe whose reader stops early, as with `| head`, the program ends quietly with 141, like other commands.
+
+## Choosing the axle distance
+
+If two pairs have to share their axles, or your frame is already drilled, give `--distance 80`, or `10:30,distance=80` for one pair. The gear with more teeth, or the second if they're equal, is shifted in or out to run there, and the summary and the heading say by how much. The other gear keeps its usual shift, and the module, the tooth counts and the play stay as you gave them.
+
+- The distance can be up to one module either side of the pair's usual one. Beyond that, use a different module.
+- Closer axles shift the gear in, and a gear under 40 teeth may be undercut before it has gone a whole module. That pair is rejected, and you're told the closest distance that avoids it. Two gears under 18 teeth can only be moved apart.
+- A distance that would apply to a ring or a rack is a wrong command line. If the run has one of those, give the other pairs their own distances.
 
 ## Printing on pages
 
@@ -61,6 +71,7 @@ The program's trigonometry isn't proved. So the main rules are checked as it run
 **Checked on every run.**
 - A pair is only accepted if its contact ratio is at least 1, so that the next tooth takes over in time. The ratio is worked out from the two parts' own tips and their spacing. Its formula, and turning that spacing into the distance to drill at, are only tested.
 - A pair is only accepted if the blade fits between the teeth, the axle holes miss the roots, and a gear's tips miss its ring's. Working those limits out is only tested.
+- A pair with a chosen distance is only accepted if neither gear is shifted in so far that a 20° rack would undercut it. The closest distance that a rejection gives is only tested.
 - The teeth on every outline are counted, and have to be as many as its part has.
 - Every cutout's line is measured, and has to leave the chosen thickness around the axle hole and under the roots, after the blade's share. It mustn't go around the hub, which would cut it loose. Finding the roots, the spokes' width, and that a gear with room gets cutouts at all are only tested.
 
@@ -69,7 +80,8 @@ If one of the last two ever failed, that would be a bug, and the program would s
 **Proved.**
 - An accepted pair's parts have the kinds, tooth counts and module that were requested, and a ring or a rack is given the requested rim. Reading the request from the command line, and drawing that rim, are only tested.
 - Each part of an accepted pair is given flanks that go down as far as its mate's tips come. That the outline follows them, and that the spacing and the teeth's width give the requested play, is only tested.
-- Each gear of an accepted pair is shifted far enough that a 20° rack wouldn't undercut it. The shift that's worked out is the least that does that, and is 0 from 18 teeth up. That a pair uses no more than that, and that the outline follows the shift, are only tested.
+- Each gear of an accepted pair is shifted far enough that a 20° rack wouldn't undercut it. Unless it's the gear that's shifted to fit a distance, its shift is the least that does that, and is 0 from 18 teeth up. That the outline follows the shift is only tested.
+- If a distance is chosen, an accepted pair's distance to drill at is that one, to a millionth of a millimeter, before it's rounded for printing. That the fitted gear's shift gives the requested play there, and the limit of one module, are only tested.
 - A rejection never blames the axle if its hole is inside the roots of each of the pair's gears, whichever comes first. Finding the roots, and the limit that a rejection gives, are only tested.
 - A pair whose blade is over 0.6 mm is given a heading that ends with the warning, on one sheet or on pages. The number in it, its place on the page and in the summary, and that other pairs get none are only tested.
 - The grid that's chosen for a template is large enough for it, with 10 mm overlaps, and no grid of fewer pages is. It's turned only if that saves pages, and it's one page if the template fits the window either way. Measuring the template and the window, and drawing on that grid, are only tested.
@@ -79,6 +91,7 @@ If one of the last two ever failed, that would be a bug, and the program would s
 
 **Only tested.** The checks and proofs stop at a part's lines, so all that's on the page is only tested. Tests read the SVG back, and saw the templates out by taking half a blade from each side of the line.
 - The sawn parts are put on axles at their crosshairs, as far apart as the drawing says, and turned. With the requested play taken up either way, they touch and don't overlap at each position that's tried, to within 0.008 mm. So do the outlines before they're printed, to within 0.005 mm.
+- Pairs with a chosen distance are sawn and turned in the same way, from a module closer to a module farther. A close-up shows the tooth that's on the template.
 - The sawn teeth have the contact ratio that was worked out, and a pair is accepted right up to where it falls to 1.
 - A ring is rejected as too small just when the corners of its gear's tips would scrape it.
 - An axle is accepted right up to the sawn roots, and rejected beyond them.
