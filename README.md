@@ -66,30 +66,36 @@ Each pair starts a new page. A template is always full size, and is only split i
 
 ## What's proved, and what's only tested
 
-The program's trigonometry isn't proved. So the main rules are checked as it runs, and it's proved that nothing gets past those checks.
+The program's trigonometry isn't proved. So **it's only tested that the gears turn without jamming, and have the play that you asked for.** Some other rules are checked as the program runs, and some are proved outright.
 
-**Checked on every run.**
-- A pair is only accepted if its contact ratio is at least 1, so that the next tooth takes over in time. The ratio is worked out from the two parts' own tips and their spacing. Its formula, and turning that spacing into the distance to drill at, are only tested.
-- A pair is only accepted if the blade fits between the teeth, the axle holes miss the roots, and a gear's tips miss its ring's. Working those limits out is only tested.
-- A pair with a chosen distance is only accepted if neither gear is shifted in so far that a 20° rack would undercut it. The closest distance that a rejection gives is only tested.
+Three gaps apply to all the rules below, and only tests cover them:
+- Reading your sizes from the command line.
+- Turning a part's measurements into its outline, and putting lines and words on the page and in the summary.
+- That a good pair is accepted, and that any limit in a rejection is right.
+
+**Checked on every run.** It's proved that nothing skips these checks. The formulas that they use, such as those for the contact ratio and for where the roots are, are only tested.
+- A pair is only accepted if the next tooth takes over before the last lets go: its contact ratio is at least 1.
+- A pair is only accepted if the blade fits between the teeth, the axle holes miss the roots, and a gear's tips miss its ring's.
+- A pair with a chosen distance is only accepted if neither gear is shifted in so far that a 20° rack would undercut it.
 - The teeth on every outline are counted, and have to be as many as its part has.
-- Every cutout's line is measured, and has to leave the chosen thickness around the axle hole and under the roots, after the blade's share. It mustn't go around the hub, which would cut it loose. Finding the roots, the spokes' width, and that a gear with room gets cutouts at all are only tested.
+- Every cutout is measured. It has to leave at least the chosen thickness around the axle hole and under the roots, after the blade's share, and it mustn't cut the hub loose. The spokes' width, and that a gear with room gets cutouts at all, are only tested.
 
 If one of the last two ever failed, that would be a bug, and the program would stop with exit code 101 before it wrote anything.
 
 **Proved.**
-- An accepted pair's parts have the kinds, tooth counts and module that were requested, and a ring or a rack is given the requested rim. Reading the request from the command line, and drawing that rim, are only tested.
-- Each part of an accepted pair is given flanks that go down as far as its mate's tips come. That the outline follows them, and that the spacing and the teeth's width give the requested play, is only tested.
-- Each gear of an accepted pair is shifted far enough that a 20° rack wouldn't undercut it. Unless it's the gear that's shifted to fit a distance, its shift is the least that does that, and is 0 from 18 teeth up. That the outline follows the shift is only tested.
-- If a distance is chosen, an accepted pair's distance to drill at is that one, to a millionth of a millimeter, before it's rounded for printing. That the fitted gear's shift gives the requested play there, and the limit of one module, are only tested.
-- A rejection never blames the axle if its hole is inside the roots of each of the pair's gears, whichever comes first. Finding the roots, and the limit that a rejection gives, are only tested.
-- A pair whose blade is over 0.6 mm is given a heading that ends with the warning, on one sheet or on pages. The number in it, its place on the page and in the summary, and that other pairs get none are only tested.
-- The grid that's chosen for a template is large enough for it, with 10 mm overlaps, and no grid of fewer pages is. It's turned only if that saves pages, and it's one page if the template fits the window either way. Measuring the template and the window, and drawing on that grid, are only tested.
-- A pair is only given pages if neither template's grid has over 50. That it's accepted right up to 50 is only tested.
-- The band that cutouts come from leaves the chosen thickness at the hub and the rim, and at most 0.02 mm more.
-- If any pair is rejected, no drawing is printed or saved, and the exit code is 1. The same goes for a pair that can't be read, with 2. Once the command line is read, the exit code is only 0 if the drawing was written, and it's 3 if the write returns an error. A closed pipe on standard output ends the program before that, which is only tested.
+- An accepted pair has the kinds of part, the tooth counts and the module that you asked for. A ring or a rack is given your rim.
+- Each part's flanks are set to go down as far as its mate's tips come.
+- The room that's set aside for cutouts leaves your hub and rim, and at most 0.02 mm more. A cutout may not fill that room, so the wood can be thicker.
+- A gear is shifted by the least that keeps a 20° rack from undercutting it, and not at all from 18 teeth up. The exception is the gear that's shifted to fit a distance, which is checked as above.
+- If you choose a distance, that's the distance to drill at, before it's rounded for printing. That the gears run there, and the limit of one module, are only tested. So is the distance to drill at when you don't choose one.
+- A rejection never blames the axle if its hole is inside the roots of each of the pair's gears.
+- If a pair's blade is over 0.6 mm, its heading ends with the warning, on one sheet or on pages. The number in the warning, and that other pairs get none, are only tested.
+- A template is given the fewest pages that hold it, upright or turned a quarter turn, with 10 mm overlaps. So it's never split if it fits on one page in one of those two ways, and it's only turned if that saves pages. Measuring the template and the room on a page is only tested.
+- No template is given over 50 pages.
+- If any pair is rejected, no drawing is printed or saved, and the exit code is 1. The same goes for a pair that can't be read, with 2.
+- Once the command line is read, the exit code is only 0 if the drawing was written, and it's 3 if the write returns an error. A closed pipe on standard output ends the program before that, which is only tested.
 
-**Only tested.** The checks and proofs stop at a part's lines, so all that's on the page is only tested. Tests read the SVG back, and saw the templates out by taking half a blade from each side of the line.
+**Only tested.** Tests read the SVG back, and saw the templates out by taking half a blade from each side of the line.
 - The sawn parts are put on axles at their crosshairs, as far apart as the drawing says, and turned. With the requested play taken up either way, they touch and don't overlap at each position that's tried, to within 0.008 mm. So do the outlines before they're printed, to within 0.005 mm.
 - Pairs with a chosen distance are sawn and turned in the same way, from a module closer to a module farther. A close-up shows the tooth that's on the template.
 - The sawn teeth have the contact ratio that was worked out, and a pair is accepted right up to where it falls to 1.
