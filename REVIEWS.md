@@ -28,3 +28,32 @@ NOTES.md allows each of these.
 - Odd numbers and pairs, and repeated options. Saving through a link, to a folder, from four runs at once, and with a write that fails partway, which kept the old file. A full or closed standard output.
 
 No real printer or saw was used, and no browser but Chromium.
+
+## 2027-01-07, second review, at 7eef315
+One more small bug, also in a rejection. No drawing was found to be wrong. The program hasn't changed since the review above, so its bug and its questions are still open.
+
+### Bug: the distance that a rejection says to use is itself rejected
+    gears 5:20 --distance 50 -o plan.svg
+      gears: 5:20 is rejected: the 20-tooth gear would be undercut at that distance. Use at least 51.91 mm, or a smaller module
+    gears 5:20 --distance 51.91 -o plan.svg
+      gears: 5:20 is rejected: one tooth would let go before the next takes over (contact ratio 0.99, needs 1). Use more teeth or less play
+
+The first command should say 52.14 mm. NOTES.md promises "the least distance that would do", and every distance from 51.91 to 52.13 is rejected, while those from 52.14 to 56.44 are drawn. The second message doesn't say that a little more distance would work.
+
+At the default sizes, among pairs of up to 40 teeth, it hits `5:18` to `5:24`. For `5:24`, the advice is 0.45 mm short. `6:7`, `6:8`, `7:7` and `5:17` are also told a distance that's then refused, though they're rejected at their usual distance too. The harm is small, unless the frame is drilled on that advice before the command is run again.
+
+### For the owner to decide
+1. **Two different gears can have the same name.** In `60:60,distance=241 --paper a4`, only the second gear is shifted, but the heading and both templates just say "60-tooth gear". Pages 3 and 5 have the same name, row and column in their footers, and crosses in the same places, so either joins page 2. The wrong one gives a gear whose halves differ by 1 mm in radius. Sawing both gears from the second template, as one could with twins, gives a pair that jams. Only the page numbers and the "mm across" captions tell them apart. Should they be called first and second?
+2. **A distance that's too wide gets advice that leaves the distance out.** `8:10` is drawn at its usual 39.03 mm. `8:10,distance=42` is within a module of that, but is told "Use more teeth or less play", and so is `play=0`. This is the far side of question 1 in the review above. Should it give the widest distance that works?
+3. **`--paper a4 -o plan.pdf` saves HTML under that name,** with exit code 0 and no warning. Only `.svg` is refused. Should `.pdf` be too?
+
+### What was tried
+- 30,000 random pairs. Where a rejection gave a limit for the distance, blade or axle, the command was run again within it. No message or drawing had a negative length or a NaN.
+- The ticket's "as before": about 9,000 pairs without a distance, on a sheet and on pages, against a build of 2d8abf1. The drawings, summaries and exit codes were identical.
+- About 6,000 accepted pairs with odd hubs, rims, spokes, axles and blades, measured from the SVG. Hubs, rims and spokes were never too thin, the captions' sizes were true, and racks' saw lines were half a blade from the finished edge.
+- 574 pairs of up to 600 teeth, with no play and a distance up to a module either way, turned by a separate checker. None overlapped by over 0.001 mm, and all did when moved 0.03 mm closer.
+- About 700 combinations of a gear cut for one mate and turned with another, as an idler would be, without a distance. The worst overlap was 0.006 mm, in just one of them.
+- 800 pairs on 4,265 pages, with the text measured by Chromium in Liberation Sans. No words were cut off, in a margin or over other words. Chromium's PDFs were at true scale on all four papers.
+- Decimal commas, bytes that aren't UTF-8, `-o` with `-`, an empty name, a device or a missing folder, and a full or closed standard error.
+
+No real printer or saw was used, and no browser but Chromium.
