@@ -364,3 +364,32 @@ test "the help tells of the distance, and its example is accepted" with scenario
     expect run_command("10:30,distance=80").exit_code == 0
   })
 }
+
+test "gears with equal counts that aren't twins are called first and second" with scenarios {
+  with_tool(() => {
+    result = run_command("60:60,distance=241 --paper a4 -o plan.html")
+    expect result.exit_code == 0 and result.stdout == ""
+    expect result.stderr.lines()[3..6] == [
+      "  The second 60-tooth gear is shifted out 1.02 mm to fit the distance.",
+      "  The first 60-tooth gear takes 2 pages, 2 across by 1 down.",
+      "  The second 60-tooth gear takes 2 pages, 2 across by 1 down.",
+    ]
+
+    leaves = printer.leaves(read_file("plan.html") else panic("expected pages"))
+    expect leaves[0].with_role("heading")[0].texts[0]
+      == "First 60-tooth gear and second 60-tooth gear"
+    expect leaves.flat_map(leaf => leaf.with_role("captions")).map(each => each.texts[..2]) == [
+      ["First 60-tooth gear", "248.00 mm across, 6 mm axle"],
+      ["Second 60-tooth gear", "250.03 mm across, 6 mm axle"],
+    ]
+    expect leaves[1..].map(leaf => leaf.footer.texts[0]) == [
+      "First 60-tooth gear, row 1 of 1, column 1 of 2",
+      "First 60-tooth gear, row 1 of 1, column 2 of 2",
+      "Second 60-tooth gear, row 1 of 1, column 1 of 2",
+      "Second 60-tooth gear, row 1 of 1, column 2 of 2",
+    ]
+
+    expect run_command("20:20,distance=77").stderr
+      .contains("is rejected: the second 20-tooth gear would be undercut")
+  })
+}
