@@ -3,6 +3,7 @@ import math { pi }
 import ./form { Form, involute, pressure_angle }
 import ./part { Part }
 import ./request { Request }
+import ./words
 
 // Two distances that differ by no more than this are the same but for rounding.
 const rounding = 1e-9
@@ -27,6 +28,9 @@ pub type Pair {
   claim @mate.form.kind == @request.mate and @mate.form.teeth == @request.mate_teeth
   claim @gear.form.module == @request.sizes.module and @mate.form.module == @request.sizes.module
   claim @mate.rim == @request.sizes.rim
+
+  // Parts that differ never have the same name.
+  claim @gear == @mate or words.part_name(@gear) != words.part_name(@mate)
 
   // The two sit at any distance that was chosen.
   claim if @request.sizes.distance is some(chosen) { is_spread_to(@request, @spread, chosen) }

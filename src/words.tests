@@ -1,4 +1,6 @@
+import ./form { Kind }
 import ./pair
+import ./printer
 import ./printout
 import ./request
 import ./sheet
@@ -90,4 +92,31 @@ test "a shift to fit a distance has no line if it's under 0.005 mm" {
   (distance, way) = each((119.9949, "in"), (120.0051, "out"))
   expect shift_lines("20:40,distance={distance}")
     == ["The 40-tooth gear is shifted {way} 0.01 mm to fit the distance."]
+}
+
+test "parts share a name just when they're twins, and are called by it everywhere" {
+  kind = each(Kind.all)
+  moved = if kind is :gear { each(0.0, -0.5, 0.02, 1.5) } else { 0.0 }
+  counts = "{each(12, 60)}:{kind.name}{each(12, 60)}"
+  usual = designed(counts) catch _ { return }
+  text = if moved == 0.0 { counts } else { "{counts},distance={usual.distance() + moved}" }
+  accepted = designed(text) catch _ { return }
+
+  on_sheet = printout.figures(sheet.svg([accepted]))
+  [first, second] = on_sheet.filter(figure => figure.role.starts_with("template"))
+    else panic("expected two templates")
+  expect (first.texts[0] == second.texts[0]) == (first.outlines == second.outlines)
+
+  // A close-up follows its template.
+  for at, figure in on_sheet {
+    if figure.role != "undercut" { continue }
+    expect figure.texts.any(line => line.contains("the {on_sheet[at - 1].texts[0].lower_ascii()},"))
+  }
+
+  names = Set.of([first, second].map(figure => figure.texts[0].lower_ascii())).keys()
+  on_pages = printer.leaves(printer.bound(text, :a4)).flat_map(leaf => leaf.clipped + [leaf.footer])
+  for line in (on_sheet + on_pages).flat_map(figure => figure.texts) + [summary(accepted)] {
+    expect line.count("-tooth") == names.sum(name => line.lower_ascii().count(name))
+    expect line[0] is not 'a'..='z'
+  }
 }
