@@ -17,6 +17,7 @@
 11. A template that can fit on one page is never split.
 12. Nothing is printed in a margin, and every page has its ruler.
 13. A pair that's drawn for my distance turns at just that distance, with the play that I asked for.
+14. Two gears of a pair that differ never have the same name.
 
 ## Other rules that a user would notice
 - Tooth size is the module in millimeters: the pitch diameter divided by the tooth count.
@@ -29,7 +30,7 @@
 - Gears that are shifted out sit farther apart than standard ones. A ring or a rack gives way by its gear's shift instead.
 - A distance's limit of one module is measured from the exact usual distance, and not from the rounded one that's printed.
 - A pair gets one reason for its rejection. A distance that's over a module away comes first, and undercut comes after the reasons about teeth, blade and axle.
-- Two gears with the same count aren't twins once one is shifted to fit a distance, so each has its own lines and close-up.
+- Two gears with the same count aren't twins once one is shifted to fit a distance, so each has its own lines and close-up. They're the "first" and the "second" wherever one is named, with a capital at the start of a line.
 - Each part of a pair is thinned by half of the play.
 - A tip is shortened if it would be under a quarter of a module wide, or would dig into its mate below the involute.
 - The bottom of each gap is one round curve, which starts where the mate's tips stop. So each part is cut for its own mate, and the same tooth count may differ a little between pairs.

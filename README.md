@@ -47,7 +47,7 @@ A pair is rejected if one tooth would let go before the next takes over, the bla
 
 ## Choosing the axle distance
 
-If two pairs have to share their axles, or your frame is already drilled, give `--distance 80`, or `10:30,distance=80` for one pair. The gear with more teeth, or the second if they're equal, is shifted in or out to run there, and the summary and the heading say by how much. The other gear keeps its usual shift, and the module, the tooth counts and the play stay as you gave them.
+If two pairs have to share their axles, or your frame is already drilled, give `--distance 80`, or `10:30,distance=80` for one pair. The gear with more teeth, or the second if they're equal, is shifted in or out to run there, and the summary and the heading say by how much. The other gear keeps its usual shift, and the module, the tooth counts and the play stay as you gave them. Two gears with equal counts then differ, so they're called "first 60-tooth gear" and "second 60-tooth gear".
 
 - The distance can be up to one module either side of the pair's usual one. Beyond that, use a different module.
 - Closer axles shift the gear in, and a gear under 40 teeth may be undercut before it has gone a whole module. That pair is rejected, and you're told the closest distance that avoids it. Two gears under 18 teeth can only be moved apart.
@@ -84,6 +84,7 @@ If one of the last two ever failed, that would be a bug, and the program would s
 
 **Proved.**
 - An accepted pair has the kinds of part, the tooth counts and the module that you asked for. A ring or a rack is given your rim.
+- Two parts of a pair that differ are given different names. That each template, footer and line has its own part's name is only tested.
 - Each part's flanks are set to go down as far as its mate's tips come.
 - The room that's set aside for cutouts leaves your hub and rim, and at most 0.02 mm more. A cutout may not fill that room, so the wood can be thicker.
 - A gear is shifted by the least that keeps a 20° rack from undercutting it, and not at all from 18 teeth up. The exception is the gear that's shifted to fit a distance, which is checked as above.

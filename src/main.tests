@@ -284,7 +284,7 @@ test "the summary, the heading and the meshed view give a chosen distance" with 
       ("10:30 8:32 --distance 80", 80.0, "32-tooth gear is shifted in 2.13 mm"),
       ("12:36,distance=100", 100.0, "36-tooth gear is shifted out 3.36 mm"),
       ("36:12,distance=96 --distance 100", 96.0, "36-tooth gear is shifted in 1.19 mm"),
-      ("24:24,distance=97", 97.0, "24-tooth gear is shifted out 1.04 mm"),
+      ("24:24,distance=97", 97.0, "second 24-tooth gear is shifted out 1.04 mm"),
       ("20:40,distance=124", 124.0, "40-tooth gear is shifted out 4.45 mm"),
     )
     result = run_command("{pairs} -o plan.svg")

@@ -69,7 +69,7 @@ pub type Rejection =
   | axle_too_wide(widest: F64)
   | ring_too_small
   | too_far(usual: F64, most: F64)
-  | undercut(teeth: Int, closest: F64)
+  | undercut(gear: Part, closest: F64)
 
 // Two gears that are shifted outward sit farther apart, and push on each other at a steeper angle.
 data Spacing {
@@ -172,7 +172,7 @@ fn avoids_undercut(request: Request, chosen: Setting) -> Bool {
 }
 
 // Moving the axles closer shifts a gear in, which can only go so far.
-fn check_undercut(request: Request, chosen: Setting) {
+fn check_undercut(request: Request, chosen: Setting, fitted: Part) {
   claim if request.sizes.distance is none { succeeds }
   claim if succeeds and request.sizes.distance is not none {
     form.clears_a_rack(request.teeth, request.sizes.module, chosen.shift)
@@ -187,7 +187,7 @@ fn check_undercut(request: Request, chosen: Setting) {
     avoids_undercut(request, setting_at(request, usual, trial))
   })
 
-  fail Rejection.undercut(max(request.teeth, request.mate_teeth), closest)
+  fail Rejection.undercut(fitted, closest)
 }
 
 // A tip is full height unless it would chip, or dig into the other gear below its involute.
@@ -288,12 +288,17 @@ pub fn design(request: Request) -> Pair {
   gear_tip = tip_height(gear_form, mate_form, apart.slack)
   mate_tip = tip_height(mate_form, gear_form, apart.slack)
 
-  gear = Part { form: gear_form, tip: gear_tip, reach: apart.spread - mate_tip, rim: sizes.rim }
-  mate = Part { form: mate_form, tip: mate_tip, reach: apart.spread - gear_tip, rim: sizes.rim }
+  var gear = Part { form: gear_form, tip: gear_tip, reach: apart.spread - mate_tip, rim: sizes.rim }
+  var mate = Part { form: mate_form, tip: mate_tip, reach: apart.spread - gear_tip, rim: sizes.rim }
+  if request.mate is :gear and request.teeth == request.mate_teeth and gear != mate {
+    gear.ordinal = :first
+    mate.ordinal = :second
+  }
+
   contact = contact_ratio(gear, mate, apart.spread)
   if not (contact >= 1.0) { fail Rejection.lets_go(contact) }
   check_fit(gear, mate, sizes)
-  check_undercut(request, chosen)
+  check_undercut(request, chosen, if fits_first(request) { gear } else { mate })
   Pair { request, gear, mate, spread: apart.spread }
 }
 

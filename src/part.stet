@@ -4,11 +4,15 @@ import math { pi }
 import ./form { Form }
 import ./plane { Loop, Point, point, polar }
 
+// Tells apart two gears that have equal counts, but aren't twins.
+pub type Ordinal = first | second
+
 pub data Part {
   form: Form,
   tip: F64,    // The height of the tips.
   reach: F64,  // The lowest height that the mate's tips come to. The gaps are rounded below it.
   rim: F64,    // The wood behind the roots of a ring or a rack.
+  ordinal: Ordinal? = none,
 }
 
 // The round bottom of a gap. It's the circle that touches both flanks at the mate's reach, so it

@@ -90,7 +90,7 @@ fn own_pages(split: Tiling) -> List<Page> {
     column = "column {tile.column + 1} of {split.grid.across}"
     Page {
       figures: tile.figures.map(figure => Placed { figure, origin }),
-      place: "{words.part_name(split.part)}, {row}, {column}",
+      place: "{words.part_title(split.part)}, {row}, {column}",
     }
   })
 }

@@ -37,7 +37,7 @@ pub fn heading(pair: Pair, paging: [Text] = [], width: F64 = F64.infinity()) -> 
   claim if pair.request.sizes.blade > 0.6 { ends_with_blade_warning(result) }
 
   var figure = Figure { role: "heading" }
-  figure.add_below(:heading, 0.0, "{words.part_name(pair.gear)} and {words.part_name(pair.mate)}")
+  figure.add_below(:heading, 0.0, "{words.part_title(pair.gear)} and {words.part_name(pair.mate)}")
   for line in sizes_lines(pair, width) { figure.add_below(:note, 0.0, line) }
   for line in [words.drilling(pair), words.motion(pair)] + words.remarks(pair, paging) {
     figure.add_below(:note, 0.0, line)

@@ -60,7 +60,7 @@ fn measurements(part: Part, sizes: Sizes) -> Text {
 
 // Adds the captions under all that's there, centered on `middle`.
 pub fn add_captions(edit figure: Figure, part: Part, sizes: Sizes, middle: F64) {
-  figure.add_below(:label, middle, words.part_name(part))
+  figure.add_below(:label, middle, words.part_title(part))
   figure.add_below(:detail, middle, measurements(part, sizes))
   if part.form.kind is :ring {
     figure.add_below(:detail, middle, "Join opposite marks to find the center.")

@@ -24,7 +24,16 @@ fn rounded_down(number: F64) -> Text { ((number * 100.0).floor() / 100.0).to_fix
 
 fn rounded_up(number: F64) -> Text { ((number * 100.0).ceil() / 100.0).to_fixed(2) }
 
-pub fn part_name(part: Part) -> Text { "{part.form.teeth}-tooth {part.form.kind.noun}" }
+pub fn part_name(part: Part) -> Text {
+  name = "{part.form.teeth}-tooth {part.form.kind.noun}"
+  if part.ordinal is some(ordinal) { "{ordinal.name} {name}" } else { name }
+}
+
+// A part's name, for the start of a line.
+pub fn part_title(part: Part) -> Text {
+  name = part_name(part)
+  "{name[..1].upper_ascii()}{name[1..]}"
+}
 
 pub fn sizes(pair: Pair) -> Text {
   chosen = pair.request.sizes
@@ -138,7 +147,7 @@ pub fn why_rejected(rejection: Rejection) -> Text {
     :ring_too_small => "the gear's tips would hit the ring's. Give the ring more teeth"
     :too_far(usual, most) => "the axles are usually {mm(usual)} apart, "
       + "and can only be moved {mm(most)}. Use a different module"
-    :undercut(teeth, closest) => "the {teeth}-tooth gear would be undercut at that distance. "
+    :undercut(gear, closest) => "the {part_name(gear)} would be undercut at that distance. "
       + "Use at least {rounded_up(closest)} mm, or a smaller module"
   }
 }

@@ -34,10 +34,11 @@ test "the blade and the axle that a rejection suggests are accepted" {
 }
 
 test "the distance that a rejection for undercut suggests is the least that's accepted" {
-  (counts, distance, teeth, least) = each(("20:20", 78, 20, 79.3), ("14:12", 53, 14, 53.73))
+  (counts, distance, name, least) =
+    each(("20:20", 78, "second 20", 79.3), ("14:12", 53, "14", 53.73))
   _ = designed("{counts},distance={distance}") catch pair.Rejection(rejection) {
     expect why_rejected(rejection)
-      == "the {teeth}-tooth gear would be undercut at that distance. "
+      == "the {name}-tooth gear would be undercut at that distance. "
         + "Use at least {least.to_fixed(2)} mm, or a smaller module"
     expect designed("{counts},distance={least}") succeeds
     expect designed("{counts},distance={least - 0.01}") fails :undercut(_, _)
@@ -79,15 +80,15 @@ test "the gear that's shifted to fit a distance has one line, for its whole shif
     "The 8-tooth gear is shifted out 2.13 mm to avoid undercut.",
   ]
   expect shift_lines("12:12,distance=51") == [
-    "The 12-tooth gear is shifted out 1.19 mm to avoid undercut.",
-    "The 12-tooth gear is shifted out 2.40 mm to fit the distance.",
+    "The first 12-tooth gear is shifted out 1.19 mm to avoid undercut.",
+    "The second 12-tooth gear is shifted out 2.40 mm to fit the distance.",
   ]
 }
 
 test "a shift to fit a distance has no line if it's under 0.005 mm" {
   expect shift_lines("20:40,distance={each(119.9951, 120.0, 120.0049)}").is_empty()
   expect shift_lines("17:17,module=0.5,axle=1,play=0,blade=0,distance=8.506")
-    == ["The 17-tooth gear is shifted out less than 0.01 mm to avoid undercut."]
+    == ["The first 17-tooth gear is shifted out less than 0.01 mm to avoid undercut."]
 
   (distance, way) = each((119.9949, "in"), (120.0051, "out"))
   expect shift_lines("20:40,distance={distance}")
