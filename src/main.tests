@@ -393,3 +393,44 @@ test "gears with equal counts that aren't twins are called first and second" wit
       .contains("is rejected: the second 20-tooth gear would be undercut")
   })
 }
+
+test "a distance that prints as the usual one gives the usual drawing and summary" with scenarios {
+  with_tool(() => {
+    (counts, distance, said) = each(
+      ("10:12", "46.42", "The 12-tooth gear is shifted out 1.19 mm to avoid undercut."),
+      ("12:36", "97.144", "Drill the axles 97.14 mm apart."),
+      ("24:24", "95.996", "Drill the axles 96.00 mm apart."),
+    )
+    paper = each("", " --paper a4")
+    result = run_command("{counts} --distance {distance}{paper}")
+    expect result.exit_code == 0 and result.stderr.contains(said)
+    expect result == run_command("{counts}{paper}")
+  })
+}
+
+test "a distance is too far just when the rejection's own figures say so" with scenarios {
+  with_tool(() => {
+    (limit, beyond) = each(("93.14", "93.139"), ("101.14", "101.141"))
+    result = run_command("12:36,distance={limit} -o plan.svg")
+    drilling = "Drill the axles {limit} mm apart."
+    expect result.exit_code == 0 and result.stdout == "" and result.stderr.contains(drilling)
+    expect read_file("plan.svg") is some(page) and page.contains(drilling)
+
+    expect run_command("12:36,distance={beyond}").stderr
+      .contains("are usually 97.14 mm apart, and can only be moved 4.00 mm")
+  })
+}
+
+test "a distance to drill at isn't rounded to one that would be rejected" with scenarios {
+  with_tool(() => {
+    expect run_command("8:10,distance=41.17").exit_code == 1
+    (distance, said) = each(("41.166", "41.166"), ("41.164", "41.16"))
+    result = run_command("8:10,distance={distance}")
+    drilling = "Drill the axles {said} mm apart."
+    expect result.exit_code == 0 and result.stderr.contains(drilling)
+    expect printout.with_role(result.stdout, "heading")[0].texts.has(drilling)
+
+    view = printout.with_role(result.stdout, "meshed")[0]
+    expect view.texts[0] == "{said} mm" and view.texts.has(drilling)
+  })
+}
