@@ -121,3 +121,62 @@ test "parts share a name just when they're twins, and are called by it everywher
     expect line[0] is not 'a'..='z'
   }
 }
+
+type SomeTeeth = Int where 5 <= it <= 45
+type Thousandths = Int where 100 <= it <= 6000
+type Percent = Int where 0 <= it <= 30
+
+// Two gears, whose module may have more digits than a distance is printed with.
+data Gears { teeth: SomeTeeth, mate_teeth: SomeTeeth, module: Thousandths, play: Percent }
+
+fn Gears.text(self) -> Text {
+  module = F64(@module) / 1000.0
+  "{@teeth}:{@mate_teeth},module={module},play={module * F64(@play) / 100.0},blade=0,axle=0.1"
+}
+
+// What a pair is told, or none if it's accepted.
+fn refusal(text: Str) -> Text? {
+  _ = pair.design(request.parse(text, Sizes {})) catch pair.Rejection(rejection) {
+    return why_rejected(rejection)
+  }
+
+  none
+}
+
+fn told_to_drill_at(text: Str) -> F64 { printout.numbers_in(drilling(designed(text)))[0] }
+
+test "any distance that two gears are told to be drilled at is accepted" (gears: Gears) {
+  text = gears.text()
+  if refusal(text) is not none { return }
+  usual = told_to_drill_at(text)
+  expect designed("{text},distance={usual}") == designed(text)
+
+  // Rounding matters most at the very ends of the distances that are accepted.
+  for beyond in [0.1, 1000.0] {
+    end = form.last_where(usual, beyond, trial => refusal("{text},distance={trial}") is none)
+    told = told_to_drill_at("{text},distance={end}")
+    expect told.is_near(end, 0.0051) and refusal("{text},distance={told}") is none
+  }
+}
+
+fn expect_limits_as_printed(text: Str) {
+  too_far = refusal("{text},distance=1000") else panic("expected a rejection")
+  [usual, most] = printout.numbers_in(too_far) else panic("expected two figures")
+  if refusal(text) is none { expect told_to_drill_at(text) == usual }
+  for side in [-1.0, 1.0] {
+    limit = (usual + side * most).round_to(2)
+    at_limit = refusal("{text},distance={limit}")
+    expect at_limit != too_far and at_limit?.contains("NaN") != true
+    expect refusal("{text},distance={limit + side * 1e-6}") == too_far
+  }
+}
+
+test "any distance is too far just when the rejection's figures say so" (gears: Gears) {
+  expect_limits_as_printed(gears.text())
+}
+
+test "the limits are as printed where a figure is a tie, or its rounding is much of a module" {
+  counts = each("17:17", "17:18", "20:21", "20:41", "33:30")
+  module = each(0.1, 0.1055, 0.115, 0.125, 0.35, 0.505, 1.01, 2.675)
+  expect_limits_as_printed("{counts},module={module},play=0,blade=0,axle=0.1")
+}
