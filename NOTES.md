@@ -16,8 +16,9 @@
 10. Pages joined on their crosses give exactly the template of the single sheet: full size, with no line lost or moved.
 11. A template that can fit on one page is never split.
 12. Nothing is printed in a margin, and every page has its ruler.
-13. A pair that's drawn for my distance turns at just that distance, with the play that I asked for.
+13. A pair that's drawn for my distance turns at just that distance, with the play that I asked for. The one exception is a distance that prints the same as the pair's usual one, which means the usual one.
 14. Two gears of a pair that differ never have the same name.
+15. Any distance up to 1,000 mm that I'm told to drill two gears at is accepted with the same sizes, the limit on pages aside.
 
 ## Other rules that a user would notice
 - Tooth size is the module in millimeters: the pitch diameter divided by the tooth count.
@@ -28,7 +29,8 @@
 - A gear under 18 teeth is shifted by the least that would clear a rack, whatever its real mate is, unless it's the one that's shifted to fit a distance.
 - A shift that would print as "0.00 mm" is given as "less than 0.01 mm". If it's to fit a distance, the summary and the heading have no line for it.
 - Gears that are shifted out sit farther apart than standard ones. A ring or a rack gives way by its gear's shift instead.
-- A distance's limit of one module is measured from the exact usual distance, and not from the rounded one that's printed.
+- A distance is too far if it's beyond the usual distance plus or minus the module, with each of those two rounded to 0.01 mm as the rejection prints it. My distance isn't rounded for this.
+- A distance to drill at is printed to 0.01 mm. But if mine is accepted and its rounded figure wouldn't be, it's printed with all of its digits, as for `8:10,distance=41.166`.
 - A pair gets one reason for its rejection. A distance that's over a module away comes first, and undercut comes after the reasons about teeth, blade and axle.
 - Two gears with the same count aren't twins once one is shifted to fit a distance, so each has its own lines and close-up. They're the "first" and the "second" wherever one is named, with a capital at the start of a line.
 - Each part of a pair is thinned by half of the play.

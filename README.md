@@ -49,7 +49,8 @@ A pair is rejected if one tooth would let go before the next takes over, the bla
 
 If two pairs have to share their axles, or your frame is already drilled, give `--distance 80`, or `10:30,distance=80` for one pair. The gear with more teeth, or the second if they're equal, is shifted in or out to run there, and the summary and the heading say by how much. The other gear keeps its usual shift, and the module, the tooth counts and the play stay as you gave them. Two gears with equal counts then differ, so they're called "first 60-tooth gear" and "second 60-tooth gear".
 
-- The distance can be up to one module either side of the pair's usual one. Beyond that, use a different module.
+- The distance can be up to one module either side of the pair's usual one, going by the printed figures. Beyond that, use a different module.
+- A distance that prints the same as the usual one means the usual one, so you get the same gears as without it.
 - Closer axles shift the gear in, and a gear under 40 teeth may be undercut before it has gone a whole module. That pair is rejected, and you're told the closest distance that avoids it. Two gears under 18 teeth can only be moved apart.
 - A distance that would apply to a ring or a rack is a wrong command line. If the run has one of those, give the other pairs their own distances.
 

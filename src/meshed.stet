@@ -102,7 +102,7 @@ pub fn draw(pair: Pair, scale: F64 = 1.0) -> Figure {
   center = mate.origin * scale
   if pair.request.mate is :ring { figure.add_center_mark(center, 4.0) }
 
-  distance = words.mm(pair.distance())
+  distance = words.drilling_distance(pair)
   if pair.request.mate is :rack {
     back = point(0.0, -pair.distance()) * scale
     figure.add_height(axle, back, parts.high.x * scale + standoff, distance)

@@ -2,7 +2,7 @@
 import math { pi }
 import ./form { Form, involute, pressure_angle }
 import ./part { Part }
-import ./request { Request }
+import ./request { Request, Thickness }
 import ./words
 
 // Two distances that differ by no more than this are the same but for rounding.
@@ -83,6 +83,11 @@ fn standard_distance(request: Request) -> F64 {
   F64(request.teeth + request.mate_teeth) * request.sizes.module / 2.0
 }
 
+fn axle_distance(request: Request, spread: F64) -> F64 {
+  module = request.sizes.module
+  F64(request.mate_teeth) * module / 2.0 + F64(request.teeth) * module / 2.0 + spread
+}
+
 fn spacing(request: Request, total_shift: F64) -> Spacing {
   if total_shift == 0.0 { return Spacing {} }
   standard = standard_distance(request)
@@ -108,6 +113,32 @@ fn usual_setting(request: Request) -> Setting {
   }
 
   Setting { shift, mate_shift, apart: spacing(request, shift + mate_shift) }
+}
+
+fn usual_distance(request: Request) -> F64 {
+  axle_distance(request, usual_setting(request).apart.spread)
+}
+
+// A length as it's printed. Multiplying by 100 would round some ties the other way.
+fn hundredths(length: F64) -> Int {
+  length.to_fixed(2).replace(".", "").to_int() else panic("a length is finite")
+}
+
+// The closest and the widest that two gears' axles may be moved to, in hundredths of a millimeter.
+fn distance_limits(request: Request) -> (Int, Int) {
+  usual = hundredths(usual_distance(request))
+  most = hundredths(request.sizes.module)
+  (usual - most, usual + most)
+}
+
+// A distance that prints as the usual one means the usual one.
+fn as_meant(request: Request) -> Request {
+  chosen = request.sizes.distance else return request
+  usual = usual_distance(request)
+
+  // The same distance can print in two ways if it ends in half a hundredth.
+  is_usual = chosen.to_fixed(2) == usual.to_fixed(2) or (chosen - usual).abs() <= rounding
+  if is_usual { request.with_distance(none) } else { request }
 }
 
 // The gear with more teeth is shifted to fit a distance, or the second if they're equal.
@@ -156,13 +187,14 @@ fn setting(request: Request) -> Setting {
 
   usual = usual_setting(request)
   distance = request.sizes.distance else return usual
-  usual_distance = standard_distance(request) + usual.apart.spread
-  moved = (distance - usual_distance).abs()
-  most = request.sizes.module
-  if not (moved <= most + rounding) { fail Rejection.too_far(usual_distance, most) }
+  (closest, widest) = distance_limits(request)
+  if not (F64(closest) / 100.0 <= distance <= F64(widest) / 100.0) {
+    fail Rejection.too_far(usual_distance(request), request.sizes.module)
+  }
 
-  // Rounding mustn't tell twins apart.
-  if moved <= rounding { usual } else { setting_at(request, usual, distance) }
+  // With a tiny module, the base circles can overlap, which leaves no string to touch along.
+  if distance <= standard_distance(request) * pressure_angle.cos() { fail Rejection.lets_go(0.0) }
+  setting_at(request, usual, distance)
 }
 
 fn avoids_undercut(request: Request, chosen: Setting) -> Bool {
@@ -262,20 +294,27 @@ fn check_fit(gear: Part, mate: Part, sizes: request.Sizes) {
   if not (sizes.axle < widest_axle) { fail Rejection.axle_too_wide(widest_axle) }
 }
 
-pub fn design(request: Request) -> Pair {
-  claim if succeeds { identical(result.request, request) }
+pub fn design(asked: Request) -> Pair {
+  // The request is kept, but for a distance that's the same as the one that the pair gets anyway.
+  claim if succeeds and not identical(result.request, asked) {
+    identical(result.request, asked.with_distance(none))
+      and asked.sizes.distance is some(chosen)
+      and (chosen.to_fixed(2) == result.distance().to_fixed(2)
+        or (chosen - result.distance()).abs() <= 1e-6)
+  }
 
   // Only `check_fit` can blame the axle, and it's asked about the axle that was requested.
   claim if fails Rejection.axle_too_wide(_) { check_fit failed Rejection.axle_too_wide(_) }
   claim before check_fit(gear, _, sizes) {
-    gear.form.kind is :gear and sizes.axle == request.sizes.axle
+    gear.form.kind is :gear and sizes.axle == asked.sizes.axle
   }
 
   // Without a distance, neither of a distance's rejections is given.
-  claim if request.sizes.distance is none {
+  claim if asked.sizes.distance is none {
     not fails Rejection.too_far(_, _) and not fails Rejection.undercut(_, _)
   }
 
+  request = as_meant(asked)
   sizes = request.sizes
   module = sizes.module
   if request.mate is :ring and request.mate_teeth <= request.teeth { fail Rejection.ring_too_small }
@@ -302,6 +341,13 @@ pub fn design(request: Request) -> Pair {
   Pair { request, gear, mate, spread: apart.spread }
 }
 
+// Whether two gears are accepted at a distance, which is in hundredths of a millimeter.
+fn is_accepted_at(request: Request, distance: Int) -> Bool {
+  chosen = Thickness.of(F64(distance) / 100.0) else return false
+  _ = design(request.with_distance(chosen)) catch _ { return false }
+  true
+}
+
 pub fn Pair.contact(self) -> F64 { contact_ratio(@gear, @mate, @spread) }
 
 // From the gear's axle to its mate's, or to the center of a ring, or to the back of a rack.
@@ -310,10 +356,15 @@ pub fn Pair.distance(self) -> F64 {
 
   radius = @gear.radius_at(0.0)
   match @mate.form.kind {
-    :gear => @mate.radius_at(0.0) + radius + @spread
+    :gear => axle_distance(@request, @spread)
     :ring => @mate.radius_at(0.0) - radius
     :rack => radius - @mate.back()
   }
+}
+
+// Whether a chosen distance is only just accepted, and wouldn't be if it were rounded for printing.
+pub fn Pair.needs_exact_distance(self) -> Bool {
+  @request.sizes.distance is not none and not is_accepted_at(@request, hundredths(@distance()))
 }
 
 // The gear that's shifted to fit a distance, if one was chosen.

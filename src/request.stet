@@ -101,6 +101,10 @@ pub fn parse(text: Str, defaults: Sizes) -> Request {
   Request { teeth, mate, mate_teeth, sizes }
 }
 
+pub fn Request.with_distance(self, distance: Thickness?) -> Request {
+  Request { ..self, sizes: Sizes { ..@sizes, distance } }
+}
+
 // The tooth counts, as they're written on the command line.
 pub fn Request.name(self) -> Text {
   "{@teeth}:{if @mate is :gear { "" } else { @mate.name }}{@mate_teeth}"

@@ -124,7 +124,12 @@ fn design_at(counts: Str, distance: F64) -> pair.Pair {
 
 test "axles can be moved closer right up to where a rack's tip would cut into a gear" {
   (counts, too_close) = each(("20:20", 78.5), ("12:14", 53.0), ("25:9", 68.0), ("18:8", 53.0))
-  _ = design_at(counts, too_close) catch :undercut(named, closest) {
+  _ = design_at(counts, too_close) catch :undercut(named, _) {
+    closest = form.last_where(printout.designed(counts).distance(), too_close, trial => {
+      _ = design_at(counts, trial) catch _ { return false }
+      true
+    })
+
     expect design_at(counts, closest - 1e-6) fails :undercut(_, _)
     tightest = design_at(counts, closest + 1e-6)
     gear = if tightest.mate.form.teeth == named.form.teeth { tightest.mate } else { tightest.gear }
@@ -140,7 +145,7 @@ test "axles can be moved closer right up to where a rack's tip would cut into a 
 
 test "a gear of 40 teeth can be moved in a whole module, whatever its mate" {
   counts = "{each(6..=40)}:40"
-  expect design_at(counts, printout.designed(counts).distance() - 4.0) succeeds
+  expect design_at(counts, (printout.designed(counts).distance() - 4.0).round_to(2)) succeeds
 }
 
 test "the close-up of a gear that's shifted to fit a distance shows the tooth on its template" {

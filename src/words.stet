@@ -46,8 +46,17 @@ pub fn sawing(pair: Pair) -> Str {
   "Saw down the middle of the line."
 }
 
+// The distance to drill at, which is always one that's accepted.
+pub fn drilling_distance(pair: Pair) -> Text {
+  if pair.request.sizes.distance is some(chosen) and pair.needs_exact_distance() {
+    return "{chosen} mm"
+  }
+
+  mm(pair.distance())
+}
+
 pub fn drilling(pair: Pair) -> Text {
-  distance = mm(pair.distance())
+  distance = drilling_distance(pair)
   match pair.request.mate {
     :gear => "Drill the axles {distance} apart."
     :ring => "Drill the axle {distance} from the ring's center."

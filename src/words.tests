@@ -35,7 +35,7 @@ test "the blade and the axle that a rejection suggests are accepted" {
 
 test "the distance that a rejection for undercut suggests is the least that's accepted" {
   (counts, distance, name, least) =
-    each(("20:20", 78, "second 20", 79.3), ("14:12", 53, "14", 53.73))
+    each(("20:20", 78, "second 20", 79.3), ("16:12", 57, "16", 57.34))
   _ = designed("{counts},distance={distance}") catch pair.Rejection(rejection) {
     expect why_rejected(rejection)
       == "the {name}-tooth gear would be undercut at that distance. "
@@ -87,7 +87,8 @@ test "the gear that's shifted to fit a distance has one line, for its whole shif
 
 test "a shift to fit a distance has no line if it's under 0.005 mm" {
   expect shift_lines("20:40,distance={each(119.9951, 120.0, 120.0049)}").is_empty()
-  expect shift_lines("17:17,module=0.5,axle=1,play=0,blade=0,distance=8.506")
+  expect shift_lines("20:40,module=4.0001,distance=120.006").is_empty()
+  expect shift_lines("17:17,module=0.44,axle=1,play=0,blade=0,distance=7.4851")
     == ["The first 17-tooth gear is shifted out less than 0.01 mm to avoid undercut."]
 
   (distance, way) = each((119.9949, "in"), (120.0051, "out"))
