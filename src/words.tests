@@ -144,26 +144,31 @@ fn refusal(text: Str) -> Text? {
   none
 }
 
+fn is_accepted(text: Str) -> Bool {
+  _ = designed(text) catch _ { return false }
+  true
+}
+
 fn told_to_drill_at(text: Str) -> F64 { printout.numbers_in(drilling(designed(text)))[0] }
 
 test "any distance that two gears are told to be drilled at is accepted" (gears: Gears) {
   text = gears.text()
-  if refusal(text) is not none { return }
+  if not is_accepted(text) { return }
   usual = told_to_drill_at(text)
   expect designed("{text},distance={usual}") == designed(text)
 
   // Rounding matters most at the very ends of the distances that are accepted.
   for beyond in [0.1, 1000.0] {
-    end = form.last_where(usual, beyond, trial => refusal("{text},distance={trial}") is none)
+    end = form.last_where(usual, beyond, trial => is_accepted("{text},distance={trial}"))
     told = told_to_drill_at("{text},distance={end}")
-    expect told.is_near(end, 0.0051) and refusal("{text},distance={told}") is none
+    expect told.is_near(end, 0.0051) and is_accepted("{text},distance={told}")
   }
 }
 
 fn expect_limits_as_printed(text: Str) {
   too_far = refusal("{text},distance=1000") else panic("expected a rejection")
   [usual, most] = printout.numbers_in(too_far) else panic("expected two figures")
-  if refusal(text) is none { expect told_to_drill_at(text) == usual }
+  if is_accepted(text) { expect told_to_drill_at(text) == usual }
   for side in [-1.0, 1.0] {
     limit = (usual + side * most).round_to(2)
     at_limit = refusal("{text},distance={limit}")
@@ -180,4 +185,75 @@ test "the limits are as printed where a figure is a tie, or its rounding is much
   counts = each("17:17", "17:18", "20:21", "20:41", "33:30")
   module = each(0.1, 0.1055, 0.115, 0.125, 0.35, 0.505, 1.01, 2.675)
   expect_limits_as_printed("{counts},module={module},play=0,blade=0,axle=0.1")
+}
+
+// Tries each hundredth of a millimeter up to two modules from a distance, which is in thousandths.
+fn nearest_by_trial(text: Str, distance: Int) -> F64? {
+  module = request.parse(text, Sizes {}).sizes.module
+  span = (module * 200.0 + 3.0).ceil().to_int() else panic("a module is finite")
+  var accepted = List<Int>()
+  for trial in distance / 10 - span..=distance / 10 + span {
+    if is_accepted("{text},distance={(F64(trial) / 100.0).to_fixed(2)}") { accepted.push(trial) }
+  }
+
+  F64(try accepted.min_by(trial => ((trial * 10 - distance).abs(), -trial))) / 100.0
+}
+
+// The words for a rejection that another distance might mend.
+fn reason_for_advice(text: Str) -> Text? {
+  _ = designed(text) catch pair.Rejection(rejection) {
+    if rejection is :lets_go(_) { return "one tooth would let go" }
+    if rejection is :undercut(_, _) { return "gear would be undercut" }
+    return none
+  }
+
+  none
+}
+
+// Returns whether the distance, which is in thousandths, is one that should get advice.
+fn expect_best_advice(text: Str, distance: Int) -> Bool {
+  chosen = F64(distance) / 1000.0
+  reason = reason_for_advice("{text},distance={chosen}") else return false
+  said = refusal("{text},distance={chosen}") else panic("expected a rejection")
+  if nearest_by_trial(text, distance) is some(best) {
+    (bound, size) = if best > chosen { ("least", "smaller") } else { ("most", "larger") }
+    expect said.contains(reason)
+    expect said.ends_with(
+      ". Use a distance of at {bound} {best.to_fixed(2)} mm, or a {size} module"
+    )
+  } else {
+    expect said == refusal(text)
+  }
+
+  true
+}
+
+type FewTeeth = Int where 4 <= it <= 24
+type Moved = Int where -100 <= it <= 100
+
+test "any rejected distance is told the nearest that's accepted, if there is one" (
+  counts: (FewTeeth, FewTeeth),
+  play: Percent,
+  blade: Percent,
+  axle: Percent,
+  moved: Moved,
+) {
+  set_time_limit(120s)
+  sizes = "play={F64(play) / 50.0},blade={F64(blade) / 25.0},axle={F64(axle + 1) / 5.0}"
+  text = "{counts.0}:{counts.1},module=1,{sizes}"
+  _ = expect_best_advice(text, (counts.0 + counts.1 + 1) * 500 + moved * 13)
+}
+
+test "the advice allows for every other reason to reject a distance" {
+  (text, distance) = each(
+    ("5:24", 58_000),
+    ("5:17", 46_000),
+    ("6:8", 30_000),
+    ("10:12", 46_414),
+    ("8:10", 41_169),
+    ("8:10,blade=3", 42_000),
+    ("20:20,axle=67", 76_000),
+    ("17:17,module=0.1055,play=0,blade=0,axle=0.1", 1_680),
+  )
+  expect expect_best_advice(text, distance)
 }
