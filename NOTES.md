@@ -1,14 +1,15 @@
 # Notes
 
 ## Open questions
-- Should a distance be allowed to undercut a gear? The ticket allows one module either way, but closer axles can shift a gear in so far that a rack would undercut it, against rule 5. The rule is kept, for gears of any size, so such a pair is rejected, with the least distance that would do. `20:20` goes down to 79.30 mm and not 76, and two gears under 18 teeth can only be moved apart. A gear of 40 teeth or more is never undercut this way.
+- What should I be told if no distance would do, but the pair is accepted without one? That only happens when its usual distance is over 1,000 mm, which can't be chosen, as for `10:12,module=87,distance=1000`. It keeps its reason, and says "Use a smaller module, or no distance".
+- Should a distance to drill at ever have more than two decimals? `8:10,distance=41.166` is accepted, but 41.17 isn't, so rounding it would break rule 15. In just such cases, it's printed with all of its digits. The other choice is to reject it.
 
 ## Rules that must always hold
 1. Every part's outline is one closed path, which never crosses itself, with exactly the number of teeth that I asked for.
 2. I'm never given a pair in which one tooth lets go before the next takes over.
 3. Spoke cutouts always leave the thickness that I chose at the hub and at the rim, even after the blade has taken its share.
 4. If I drill the axles as far apart as the drawing says, the gears turn without jamming, and have the play that I asked for.
-5. A small gear's roots are never undercut.
+5. No gear's roots are ever undercut, even to fit a distance.
 6. Templates are full size, and sawing as the drawing says leaves the right shape.
 7. When I've sawn a ring out, all four marks are on the wood that I keep, and lines through opposite marks cross at its true center.
 8. I'm never given a drawing for a blade over 0.6 mm without the warning.
@@ -18,7 +19,7 @@
 12. Nothing is printed in a margin, and every page has its ruler.
 13. A pair that's drawn for my distance turns at just that distance, with the play that I asked for. The one exception is a distance that prints the same as the pair's usual one, which means the usual one.
 14. Two gears of a pair that differ never have the same name.
-15. Any distance up to 1,000 mm that I'm told to drill two gears at is accepted with the same sizes, the limit on pages aside.
+15. Any distance up to 1,000 mm that I'm told to drill two gears at, or advised to use, is accepted with the same sizes, the limit on pages aside.
 
 ## Other rules that a user would notice
 - Tooth size is the module in millimeters: the pitch diameter divided by the tooth count.
@@ -30,8 +31,9 @@
 - A shift that would print as "0.00 mm" is given as "less than 0.01 mm". If it's to fit a distance, the summary and the heading have no line for it.
 - Gears that are shifted out sit farther apart than standard ones. A ring or a rack gives way by its gear's shift instead.
 - A distance is too far if it's beyond the usual distance plus or minus the module, with each of those two rounded to 0.01 mm as the rejection prints it. My distance isn't rounded for this.
-- A distance to drill at is printed to 0.01 mm. But if mine is accepted and its rounded figure wouldn't be, it's printed with all of its digits, as for `8:10,distance=41.166`.
 - A pair gets one reason for its rejection. A distance that's over a module away comes first, and undercut comes after the reasons about teeth, blade and axle.
+- A chosen distance that's rejected for undercut or for letting go is told the nearest that's accepted, in whole hundredths of a millimeter, and the wider of two that are as near. The limit on pages is left out of that. It goes for a distance that means the usual one, too.
+- If no distance would do, the rejection is the one that the pair gets without a distance. Its figures, and the roots in rule 9, are then those of the usual gears.
 - Two gears with the same count aren't twins once one is shifted to fit a distance, so each has its own lines and close-up. They're the "first" and the "second" wherever one is named, with a capital at the start of a line.
 - Each part of a pair is thinned by half of the play.
 - A tip is shortened if it would be under a quarter of a module wide, or would dig into its mate below the involute.

@@ -51,7 +51,8 @@ If two pairs have to share their axles, or your frame is already drilled, give `
 
 - The distance can be up to one module either side of the pair's usual one, going by the printed figures. Beyond that, use a different module.
 - A distance that prints the same as the usual one means the usual one, so you get the same gears as without it.
-- Closer axles shift the gear in, and a gear under 40 teeth may be undercut before it has gone a whole module. That pair is rejected, and you're told the closest distance that avoids it. Two gears under 18 teeth can only be moved apart.
+- Closer axles shift the gear in, and a gear under 40 teeth may be undercut before it has gone a whole module. That pair is rejected. Two gears under 18 teeth can only be moved apart.
+- If a gear would be undercut or a tooth would let go, you're told the nearest distance that's accepted with your other sizes. If there's none, you get the rejection that the pair gets without a distance.
 - A distance that would apply to a ring or a rack is a wrong command line. If the run has one of those, give the other pairs their own distances.
 
 ## Printing on pages

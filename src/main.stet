@@ -137,7 +137,7 @@ fn main() -> u8 {
   var pairs = List<Pair>(), plans = List<Plan>()
   for at, wanted in requests {
     designed = pair.design(wanted) catch rejection {
-      report_rejection(options.pairs[at], words.why_rejected(rejection))
+      report_rejection(options.pairs[at], words.why_rejected(rejection, wanted))
       continue
     }
 

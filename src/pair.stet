@@ -69,7 +69,7 @@ pub type Rejection =
   | axle_too_wide(widest: F64)
   | ring_too_small
   | too_far(usual: F64, most: F64)
-  | undercut(gear: Part, closest: F64)
+  | undercut(gear: Part)
 
 // Two gears that are shifted outward sit farther apart, and push on each other at a steeper angle.
 data Spacing {
@@ -197,12 +197,6 @@ fn setting(request: Request) -> Setting {
   setting_at(request, usual, distance)
 }
 
-fn avoids_undercut(request: Request, chosen: Setting) -> Bool {
-  module = request.sizes.module
-  form.is_enough_shift(request.teeth, module, chosen.shift)
-    and form.is_enough_shift(request.mate_teeth, module, chosen.mate_shift)
-}
-
 // Moving the axles closer shifts a gear in, which can only go so far.
 fn check_undercut(request: Request, chosen: Setting, fitted: Part) {
   claim if request.sizes.distance is none { succeeds }
@@ -211,15 +205,11 @@ fn check_undercut(request: Request, chosen: Setting, fitted: Part) {
       and form.clears_a_rack(request.mate_teeth, request.sizes.module, chosen.mate_shift)
   }
 
-  distance = request.sizes.distance else return
-  if avoids_undercut(request, chosen) { return }
-
-  usual = usual_setting(request)
-  closest = form.last_where(standard_distance(request) + usual.apart.spread, distance, trial => {
-    avoids_undercut(request, setting_at(request, usual, trial))
-  })
-
-  fail Rejection.undercut(fitted, closest)
+  if request.sizes.distance is none { return }
+  module = request.sizes.module
+  is_clear = form.is_enough_shift(request.teeth, module, chosen.shift)
+    and form.is_enough_shift(request.mate_teeth, module, chosen.mate_shift)
+  if not is_clear { fail Rejection.undercut(fitted) }
 }
 
 // A tip is full height unless it would chip, or dig into the other gear below its involute.
@@ -311,7 +301,7 @@ pub fn design(asked: Request) -> Pair {
 
   // Without a distance, neither of a distance's rejections is given.
   claim if asked.sizes.distance is none {
-    not fails Rejection.too_far(_, _) and not fails Rejection.undercut(_, _)
+    not fails Rejection.too_far(_, _) and not fails Rejection.undercut(_)
   }
 
   request = as_meant(asked)
@@ -346,6 +336,25 @@ fn is_accepted_at(request: Request, distance: Int) -> Bool {
   chosen = Thickness.of(F64(distance) / 100.0) else return false
   _ = design(request.with_distance(chosen)) catch _ { return false }
   true
+}
+
+// Of the hundredths from `low` to `high` that pass a test, the nearest to a length, or the higher
+// of two that are as near.
+fn nearest_where(low: Int, high: Int, length: F64, passes: fn(Int) -> Bool) -> Int? {
+  var nearest: Int? = none
+  for trial in low..=high {
+    if nearest is some(found) and length < F64(found + trial) / 200.0 { break }
+    if passes(trial) { nearest = trial }
+  }
+
+  nearest
+}
+
+// The nearest distance to `chosen`, in whole hundredths of a millimeter, that's accepted. They're
+// tried in turn, since a blade or an axle can rule out some in the middle of the rest.
+pub fn nearest_accepted(request: Request, chosen: F64) -> F64? {
+  (closest, widest) = distance_limits(request)
+  F64(try nearest_where(closest, widest, chosen, trial => is_accepted_at(request, trial))) / 100.0
 }
 
 pub fn Pair.contact(self) -> F64 { contact_ratio(@gear, @mate, @spread) }

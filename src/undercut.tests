@@ -124,13 +124,13 @@ fn design_at(counts: Str, distance: F64) -> pair.Pair {
 
 test "axles can be moved closer right up to where a rack's tip would cut into a gear" {
   (counts, too_close) = each(("20:20", 78.5), ("12:14", 53.0), ("25:9", 68.0), ("18:8", 53.0))
-  _ = design_at(counts, too_close) catch :undercut(named, _) {
+  _ = design_at(counts, too_close) catch :undercut(named) {
     closest = form.last_where(printout.designed(counts).distance(), too_close, trial => {
       _ = design_at(counts, trial) catch _ { return false }
       true
     })
 
-    expect design_at(counts, closest - 1e-6) fails :undercut(_, _)
+    expect design_at(counts, closest - 1e-6) fails :undercut(_)
     tightest = design_at(counts, closest + 1e-6)
     gear = if tightest.mate.form.teeth == named.form.teeth { tightest.mate } else { tightest.gear }
     expect gear.form.teeth == max(tightest.request.teeth, tightest.request.mate_teeth)

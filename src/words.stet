@@ -2,7 +2,7 @@
 import ./grid { Grid }
 import ./pair { Pair, Rejection }
 import ./part { Part }
-import ./request { Sizes }
+import ./request { Request, Sizes }
 import ./spokes
 
 // Below this contact ratio, a small slip of the saw is enough to make a tooth let go early.
@@ -21,8 +21,6 @@ pub fn shift(gear: Part) -> Text {
 
 // For limits, where rounding up would make a number that fails look like one that passes.
 fn rounded_down(number: F64) -> Text { ((number * 100.0).floor() / 100.0).to_fixed(2) }
-
-fn rounded_up(number: F64) -> Text { ((number * 100.0).ceil() / 100.0).to_fixed(2) }
 
 pub fn part_name(part: Part) -> Text {
   name = "{part.form.teeth}-tooth {part.form.kind.noun}"
@@ -144,10 +142,27 @@ pub fn summary(pair: Pair, paging: [Text] = []) -> Text {
   "{pair.request.name()} ({sizes(pair)})\n  {lines.join("\n  ")}"
 }
 
-pub fn why_rejected(rejection: Rejection) -> Text {
+// Adds advice to a reason that another distance might mend.
+fn with_advice(reason: Str, request: Request) -> Text {
+  chosen = request.sizes.distance else return "{reason}. Use more teeth or less play"
+  if pair.nearest_accepted(request, chosen) is some(nearest) {
+    (bound, size) = if nearest > chosen { ("least", "smaller") } else { ("most", "larger") }
+    return "{reason}. Use a distance of at {bound} {mm(nearest)}, or a {size} module"
+  }
+
+  usual = request.with_distance(none)
+  _ = pair.design(usual) catch rejection { return why_rejected(rejection, usual) }
+
+  // The usual distance works, but it's over 1,000 mm, so it can't be chosen.
+  "{reason}. Use a smaller module, or no distance"
+}
+
+pub fn why_rejected(rejection: Rejection, request: Request) -> Text {
   match rejection {
-    :lets_go(contact) => "one tooth would let go before the next takes over "
-      + "(contact ratio {rounded_down(contact)}, needs 1). Use more teeth or less play"
+    :lets_go(contact) => {
+      ratio = "contact ratio {rounded_down(contact)}, needs 1"
+      with_advice("one tooth would let go before the next takes over ({ratio})", request)
+    }
     :too_much_play => "that much play leaves no tooth. Use less play or a larger module"
     :blade_too_wide(widest) => "the blade can't turn between the teeth. "
       + "Use one under {rounded_down(widest)} mm, or a larger module"
@@ -156,7 +171,7 @@ pub fn why_rejected(rejection: Rejection) -> Text {
     :ring_too_small => "the gear's tips would hit the ring's. Give the ring more teeth"
     :too_far(usual, most) => "the axles are usually {mm(usual)} apart, "
       + "and can only be moved {mm(most)}. Use a different module"
-    :undercut(gear, closest) => "the {part_name(gear)} would be undercut at that distance. "
-      + "Use at least {rounded_up(closest)} mm, or a smaller module"
+    :undercut(gear) =>
+      with_advice("the {part_name(gear)} would be undercut at that distance", request)
   }
 }

@@ -7,6 +7,13 @@ import ./sheet
 
 fn designed(text: Str) -> Pair { pair.design(request.parse(text, Sizes {})) }
 
+// What a pair is told, or none if it's accepted.
+fn refusal(text: Str) -> Text? {
+  wanted = request.parse(text, Sizes {})
+  _ = pair.design(wanted) catch rejection { return why_rejected(rejection, wanted) }
+  none
+}
+
 test "a contact ratio under 1.1 gets a warning" {
   var warned = 0
   for tenths in 0..=100 {
@@ -22,30 +29,21 @@ test "a contact ratio under 1.1 gets a warning" {
 test "the blade and the axle that a rejection suggests are accepted" {
   counts = each("7:9", "30:8", "7:ring13", "6:rack3")
   size = each("blade", "axle")
-  _ = designed("{counts},{size}=1000") catch pair.Rejection(rejection) {
-    (_, some(advice)) = why_rejected(rejection).cut_text("under ") else panic("expected a limit")
-    limit = advice.cut(' ').0.to_float() else panic("expected a number")
-    expect designed("{counts},{size}={limit}") succeeds
-    expect designed("{counts},{size}={limit + 0.01}") fails _
-    return
-  }
-
-  panic("a size of 1,000 mm was accepted")
+  said = refusal("{counts},{size}=1000") else panic("a size of 1,000 mm was accepted")
+  (_, some(advice)) = said.cut_text("under ") else panic("expected a limit")
+  limit = advice.cut(' ').0.to_float() else panic("expected a number")
+  expect designed("{counts},{size}={limit}") succeeds
+  expect designed("{counts},{size}={limit + 0.01}") fails _
 }
 
 test "the distance that a rejection for undercut suggests is the least that's accepted" {
   (counts, distance, name, least) =
-    each(("20:20", 78, "second 20", 79.3), ("16:12", 57, "16", 57.34))
-  _ = designed("{counts},distance={distance}") catch pair.Rejection(rejection) {
-    expect why_rejected(rejection)
-      == "the {name}-tooth gear would be undercut at that distance. "
-        + "Use at least {least.to_fixed(2)} mm, or a smaller module"
-    expect designed("{counts},distance={least}") succeeds
-    expect designed("{counts},distance={least - 0.01}") fails :undercut(_, _)
-    return
-  }
-
-  panic("a distance that undercuts a gear was accepted")
+    each(("20:20", 78, "second 20", 79.3), ("16:12", 57, "16", 57.34), ("14:12", 53, "14", 53.72))
+  expect refusal("{counts},distance={distance}")
+    == "the {name}-tooth gear would be undercut at that distance. "
+      + "Use a distance of at least {least.to_fixed(2)} mm, or a smaller module"
+  expect designed("{counts},distance={least}") succeeds
+  expect designed("{counts},distance={least - 0.01}") fails :undercut(_)
 }
 
 // Whether some words start with a length that's true of `length`. Only nothing may be called 0.
@@ -135,15 +133,6 @@ fn Gears.text(self) -> Text {
   "{@teeth}:{@mate_teeth},module={module},play={module * F64(@play) / 100.0},blade=0,axle=0.1"
 }
 
-// What a pair is told, or none if it's accepted.
-fn refusal(text: Str) -> Text? {
-  _ = pair.design(request.parse(text, Sizes {})) catch pair.Rejection(rejection) {
-    return why_rejected(rejection)
-  }
-
-  none
-}
-
 fn is_accepted(text: Str) -> Bool {
   _ = designed(text) catch _ { return false }
   true
@@ -203,7 +192,7 @@ fn nearest_by_trial(text: Str, distance: Int) -> F64? {
 fn reason_for_advice(text: Str) -> Text? {
   _ = designed(text) catch pair.Rejection(rejection) {
     if rejection is :lets_go(_) { return "one tooth would let go" }
-    if rejection is :undercut(_, _) { return "gear would be undercut" }
+    if rejection is :undercut(_) { return "gear would be undercut" }
     return none
   }
 
