@@ -471,3 +471,29 @@ test "a distance over 1,000 mm is never advised, as it can't be given" with scen
     expect result.stderr.ends_with("at that distance. Use a smaller module, or no distance\n")
   })
 }
+
+test "a seam through an axle hole is told of, right after that gear's pages" with scenarios {
+  with_tool(() => {
+    (text, names): (Str, List<Text>) = each(
+      ("8:90", ["90"]),
+      ("90:60", ["90"]),
+      ("90:90", ["90"]),
+      ("90:90,distance=360.2", ["first 90", "second 90"]),
+    )
+    result = run_command("{text} --paper a4 -o plan.html")
+    expect result.exit_code == 0 and result.stdout == ""
+    expect result.stderr.count("a seam") == names.size
+
+    leaves = printer.leaves(read_file("plan.html") else panic("expected pages"))
+    heading = leaves[0].with_role("heading")[0].texts
+    for name in names {
+      lines: List<Text> = [
+        "The {name}-tooth gear takes 4 pages, 2 across by 2 down.",
+        "Careful: a seam crosses the {name}-tooth gear's axle hole, "
+          + "so tape it exactly before you punch.",
+      ]
+      expect result.stderr.contains(lines.join("\n  "))
+      expect heading.join("\n").contains(lines.join("\n"))
+    }
+  })
+}
