@@ -165,3 +165,74 @@ test "any split template joins up" (kind: Kind, teeth: SomeTeeth, module: Tenths
     each.outlines == whole.outlines and each.lines == whole.lines and each.circles == whole.circles
   })
 }
+
+// How near the trim lines on a template's pages come to its center, as they're printed.
+fn nearest_seam(leaves: [Leaf], name: Str) -> F64 {
+  var nearest = F64.infinity()
+  for tile in leaves.filter(leaf => leaf.footer.texts[0].starts_with("{name}, row")) {
+    seams = tile.with_role("seams")[0]
+    center = tile.with_role("template")[0].origin - seams.origin
+    for line in seams.strokes("trim") {
+      nearest = min(nearest, (center - measure.nearest_on_edge(center, line[0], line[1])).length())
+    }
+  }
+
+  nearest.round_to(3)
+}
+
+// Returns how many warnings there are.
+fn expect_warned_of_seams(text: Str, chosen: Paper) -> Int {
+  leaves = printer.leaves(printer.bound(text, chosen))
+  var expected = List<Text>()
+  for template in printout.with_role(printout.drawn(text), "template") {
+    name = template.texts[0]
+    hole = template.circles.first_where(circle => circle.role == "drill") else continue
+    if nearest_seam(leaves, name) < hole.radius {
+      expected.push_unique(
+        "Careful: a seam crosses the {name.lower_ascii()}'s axle hole, "
+          + "so tape it exactly before you punch."
+      )
+    }
+  }
+
+  expect leaves[0].with_role("heading")[0].texts.filter(line => line.contains("seam")) == expected
+  expected.size
+}
+
+test "a seam is warned of just when it's nearer to a gear's center than the axle's radius" {
+  (text, chosen, warnings) = each(
+    ("8:90", Paper.a4, 1),
+    ("8:90", Paper.a3, 0),
+
+    // These pages have room to spare, so their seam is 20 mm from the center.
+    ("20:60,axle=40", Paper.a4, 0),
+    ("20:60,axle=40.002", Paper.a4, 1),
+
+    // Only the seam between the rows is near.
+    ("20:124,axle=10", Paper.a4, 1),
+
+    // With three pages each way, the center is in the middle of one.
+    ("120:120,axle=185", Paper.letter, 0),
+    ("120:120,axle=187", Paper.letter, 1),
+
+    // A ring has no axle.
+    ("10:ring80,rim=18.2", Paper.a4, 0),
+  )
+  expect expect_warned_of_seams(text, chosen) == warnings
+}
+
+type ManyTeeth = Int where 30 <= it <= 140
+type Axle = Int where 1 <= it <= 100
+
+test "any seam through an axle hole is warned of, and no other" (
+  teeth: ManyTeeth,
+  kind: Kind,
+  mate_teeth: ManyTeeth,
+  axle: Axle,
+  chosen: Paper,
+) {
+  set_time_limit(120s)
+  text = "{teeth}:{kind.name}{mate_teeth},axle={axle},spokes=0"
+  _ = printout.designed(text) catch _ { return }
+  _ = expect_warned_of_seams(text, chosen)
+}
