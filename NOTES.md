@@ -54,6 +54,7 @@
 - Each pair starts a new page with its heading. Each figure goes on the first of the pair's pages that has room for it, and split templates come after those pages.
 - A split template gets every page of its grid, even one that none of its lines cross. Its captions are on the first. Twins are both printed, and share one line in the summary.
 - A split template is set so that the seams miss its center, if its pages have room to spare. Trim lines and crosses are green, and are painted under the template's lines.
+- If a trim line passes nearer to a gear's center than its axle's radius, to 0.001 mm, the summary and the heading warn of it right after that gear's line about its pages. Twins share the warning, and a ring or a rack gets none.
 - On a page, a heading's line of sizes is broken in two if it's too wide.
 - A meshed view that's too large for the window is shrunk, and never turned. Its words keep their size.
 - A pair is rejected if a template would take over 50 pages. If both would, the rejection names the one that takes more.

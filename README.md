@@ -62,7 +62,7 @@ If two pairs have to share their axles, or your frame is already drilled, give `
 1. Open the file in a browser, and print it on that paper, on one side, at 100%. Don't choose "fit to page", and leave the margins at their default or at none. Each page has its own 10 mm margin.
 2. Check that the ruler in each page's footer is 100 mm long.
 3. Lay out a split template's pages by the row and column in their footers. Neighbors overlap by 10 mm.
-4. At each seam, trim one page on the green dashes. Lay it over its neighbor so that the halves of both green crosses meet, and tape it. Don't saw the green lines.
+4. At each seam, trim one page on the green dashes. Lay it over its neighbor so that the halves of both green crosses meet, and tape it. Don't saw the green lines. If a seam crosses a gear's axle hole, the summary and the heading warn you, so tape that one exactly before you punch.
 
 Each pair starts a new page. A template is always full size, and is only split if it won't fit on one page, either upright or turned a quarter turn. A meshed view that's too large is shrunk and labeled "not to scale", but its dimensions are true.
 
@@ -110,6 +110,7 @@ If one of the last two ever failed, that would be a bug, and the program would s
 - The ruler, the templates' labels and the dimensions agree with what's drawn, and a shift is never given as 0.00 mm.
 - Every pair is on the page at full size, no figure covers another, and no template's line is painted over. The width of text is estimated, since the viewer chooses the font.
 - A split template's pages are joined on their crosses, and show just the lines of the single sheet, to within about 0.001 mm. Trim lines and crosses are painted under those lines.
+- A gear gets the warning about a seam just when a printed trim line crosses its axle hole.
 - Every page has its ruler and its footer, and nothing is printed in a margin. Other figures are whole and don't cover each other, captions are clear of lines, and a shrunk view keeps its dimensions.
 - Chromium prints as many sheets as the summary says, of the right paper. That test is skipped without Chromium, and no other browser is tried.
 - Flanks follow an unwinding string, and shifts and distances match gear handbooks.

@@ -41,14 +41,17 @@ pub fn Plan.new(pair: Pair, chosen: Paper) -> Plan {
   Plan { pair, window: chosen.window(), gear, mate }
 }
 
-// What the summary and the heading say about the pages. Twins share a line.
-pub fn Plan.remarks(self) -> List<Text> {
-  var lines = List<Text>()
-  if @gear.is_split() { lines.push(words.split(@gear.part, @gear.grid)) }
-  if @mate.is_split() and @pair.mate != @pair.gear {
-    lines.push(words.split(@mate.part, @mate.grid))
-  }
+fn remarks_on(template: Tiling) -> List<Text> {
+  if not template.is_split() { return [] }
+  var lines: List<Text> = [words.split(template.part, template.grid)]
+  if template.has_seam_in_axle_hole() { lines.push(words.seam_warning(template.part)) }
+  lines
+}
 
+// What the summary and the heading say about the pages. Twins share their lines.
+pub fn Plan.remarks(self) -> List<Text> {
+  var lines = remarks_on(@gear)
+  if @pair.mate != @pair.gear { lines.append(remarks_on(@mate)) }
   if lines.is_empty() { ["Each template fits on one page."] } else { lines }
 }
 

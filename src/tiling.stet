@@ -111,6 +111,16 @@ fn Tiling.first_window(self) -> Bounds {
   hanging((middle + point(-joined.x, joined.y) / 2.0).map(length => length.round_to(3)), @window)
 }
 
+// Whether a trim line passes nearer to a gear's center than its axle's radius, as they're printed.
+pub fn Tiling.has_seam_in_axle_hole(self) -> Bool {
+  if @part.form.kind is not :gear { return false }
+  first = @first_window().grown(-overlap / 2.0)
+  step = @window - point(overlap, overlap)
+  seams = List.filled_by(@grid.across - 1, column => first.high.x + F64(column) * step.x)
+    + List.filled_by(@grid.down - 1, row => first.low.y - F64(row) * step.y)
+  seams.any(seam => seam.abs().round_to(3) < @sizes.axle / 2.0)
+}
+
 fn add_trim_line(edit figure: Figure, from: Point, to: Point) {
   figure.add(:line(:trim, [from, to]))
   inward = (to - from).normalize_or_zero() * cross_inset

@@ -137,6 +137,10 @@ pub fn split(part: Part, grid: Grid) -> Text {
   "The {part_name(part)} takes {grid.pages()} pages, {grid.across} across by {grid.down} down."
 }
 
+pub fn seam_warning(gear: Part) -> Text {
+  "Careful: a seam crosses the {part_name(gear)}'s axle hole, so tape it exactly before you punch."
+}
+
 pub fn summary(pair: Pair, paging: [Text] = []) -> Text {
   lines = [drilling(pair), motion(pair)] + remarks(pair, paging)
   "{pair.request.name()} ({sizes(pair)})\n  {lines.join("\n  ")}"
