@@ -269,6 +269,19 @@ test "an unknown paper, or pages saved as .svg, is a wrong command line" with sc
   })
 }
 
+test "a name that ends in .pdf is a wrong command line, and is told the right ending"
+    with scenarios {
+  with_tool(() => {
+    name = each("plan.pdf", "plan.PDF", "plan.svg.Pdf", ".pdf")
+    (paper, ending, other) = each((" --paper a4", ".html", ".svg"), ("", ".svg", ".html"))
+    result = run_command("12:36{paper} -o {name}")
+    expect result.exit_code == 2 and result.stdout == "" and read_file(name) is none
+    expect result.stderr.contains("ending in {ending}") and not result.stderr.contains(other)
+
+    expect run_command("12:36{paper} -o {name}{ending}").exit_code == 0
+  })
+}
+
 test "the help tells how to print and join pages" with scenarios {
   with_tool(() => {
     help = run_command("--help").stdout
