@@ -85,6 +85,12 @@ fn report_rejection(pair_text: Str, reason: Str) {
 
 fn names_svg(file_name: Str) -> Bool { file_name.lower_ascii().ends_with(".svg") }
 
+spec fn has_misleading_name(options: Options) -> Bool {
+  options.out is some(file)
+    and (file.text().lower_ascii().ends_with(".pdf")
+      or (options.paper is not none and file.text().lower_ascii().ends_with(".svg")))
+}
+
 data Output { drawing: Text, summary: List<Text> }
 
 fn on_one_sheet(pairs: [Pair]) -> Output {
@@ -117,6 +123,11 @@ fn main() -> u8 {
 
   // Once the command line is read, exit code 0 means that the drawing was written.
   claim if cli.read returned _ { (result == 0) == (io.save_or_print returned _) }
+
+  // Nothing is saved under a name that promises a PDF, nor pages under one that promises an SVG.
+  claim if last cli.read<Options> returned given and has_misleading_name(given) {
+    result == misused and io.save_or_print never called
+  }
 
   options = cli.read<Options>("gears") catch e { return cli.report(e) }
 
