@@ -58,4 +58,4 @@
 - On a page, a heading's line of sizes is broken in two if it's too wide.
 - A meshed view that's too large for the window is shrunk, and never turned. Its words keep their size.
 - A pair is rejected if a template would take over 50 pages. If both would, the rejection names the one that takes more.
-- Pages can't be saved under a name that ends in `.svg`, in either letter case.
+- Pages can't be saved under a name that ends in `.svg`, and nothing can under one that ends in `.pdf`, in either letter case. Any other name is taken as it is.

@@ -33,7 +33,7 @@ A pair is two tooth counts: `12:36` for two gears, `10:ring40` for a gear inside
 
 Blade packets use "width" for the depth from teeth to back, and that number gives gears that jam. So measure a test cut. If a pair's blade is over 0.6 mm, it's still drawn, but its summary and its heading end with a warning.
 
-The drawing goes to standard output, or to the file after `-o`. A summary goes to standard error:
+The drawing goes to standard output, or to the file after `-o`. It's never a PDF, so a name ending in `.pdf` is a wrong command line. A summary goes to standard error:
 
     12:36 (module 4 mm, play 0.4 mm, blade 0.3 mm)
       Drill the axles 97.14 mm apart.

@@ -83,7 +83,17 @@ fn report_rejection(pair_text: Str, reason: Str) {
   _ = complain(rejected, "{pair_text} is rejected: {reason}")
 }
 
-fn names_svg(file_name: Str) -> Bool { file_name.lower_ascii().ends_with(".svg") }
+// What's wrong with the name to save the drawing under, if anything.
+fn Options.naming_mistake(self) -> Text? {
+  name = (try @out).text().lower_ascii()
+  if @paper is none {
+    if not name.ends_with(".pdf") { return none }
+    return "the drawing is SVG, so save it under a name ending in .svg, not .pdf"
+  }
+
+  ending = try [".svg", ".pdf"].first_where(wrong => name.ends_with(wrong))
+  "pages are HTML, so save them under a name ending in .html, not {ending}"
+}
 
 spec fn has_misleading_name(options: Options) -> Bool {
   options.out is some(file)
@@ -131,9 +141,7 @@ fn main() -> u8 {
 
   options = cli.read<Options>("gears") catch e { return cli.report(e) }
 
-  if options.paper is not none and options.out is some(file) and names_svg(file.text()) {
-    return complain(misused, "pages are HTML, so save them under a name ending in .html, not .svg")
-  }
+  if options.naming_mistake() is some(mistake) { return complain(misused, mistake) }
 
   var requests = List<Request>()
   for text in options.pairs {
