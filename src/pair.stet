@@ -134,11 +134,12 @@ fn distance_limits(request: Request) -> (Int, Int) {
 // A distance that prints as the usual one means the usual one.
 fn as_meant(request: Request) -> Request {
   chosen = request.sizes.distance else return request
-  usual = usual_distance(request)
+  plain = request.with_distance(none)
+  usual = usual_distance(plain)
 
   // The same distance can print in two ways if it ends in half a hundredth.
   is_usual = chosen.to_fixed(2) == usual.to_fixed(2) or (chosen - usual).abs() <= rounding
-  if is_usual { request.with_distance(none) } else { request }
+  if is_usual { plain } else { request }
 }
 
 // The gear with more teeth is shifted to fit a distance, or the second if they're equal.
@@ -171,7 +172,7 @@ spec fn is_spread_to(request: Request, spread: F64, distance: F64) -> Bool {
 }
 
 fn setting(request: Request) -> Setting {
-  claim if request.sizes.distance is none { succeeds }
+  claim if request.sizes.distance is none { succeeds and identical(result, usual_setting(request)) }
   claim if succeeds and request.sizes.distance is some(distance) {
     is_spread_to(request, result.apart.spread, distance)
   }
@@ -284,27 +285,24 @@ fn check_fit(gear: Part, mate: Part, sizes: request.Sizes) {
   if not (sizes.axle < widest_axle) { fail Rejection.axle_too_wide(widest_axle) }
 }
 
-pub fn design(asked: Request) -> Pair {
-  // The request is kept, but for a distance that's the same as the one that the pair gets anyway.
-  claim if succeeds and not identical(result.request, asked) {
-    identical(result.request, asked.with_distance(none))
-      and asked.sizes.distance is some(chosen)
-      and (chosen.to_fixed(2) == result.distance().to_fixed(2)
-        or (chosen - result.distance()).abs() <= 1e-6)
+// Designs a pair for exactly the distance in its request, if it has one.
+fn design_exactly(request: Request) -> Pair {
+  claim if succeeds { identical(result.request, request) }
+  claim if succeeds and request.sizes.distance is none {
+    identical(result.spread, usual_setting(request).apart.spread)
   }
 
   // Only `check_fit` can blame the axle, and it's asked about the axle that was requested.
   claim if fails Rejection.axle_too_wide(_) { check_fit failed Rejection.axle_too_wide(_) }
   claim before check_fit(gear, _, sizes) {
-    gear.form.kind is :gear and sizes.axle == asked.sizes.axle
+    gear.form.kind is :gear and sizes.axle == request.sizes.axle
   }
 
   // Without a distance, neither of a distance's rejections is given.
-  claim if asked.sizes.distance is none {
+  claim if request.sizes.distance is none {
     not fails Rejection.too_far(_, _) and not fails Rejection.undercut(_)
   }
 
-  request = as_meant(asked)
   sizes = request.sizes
   module = sizes.module
   if request.mate is :ring and request.mate_teeth <= request.teeth { fail Rejection.ring_too_small }
@@ -331,10 +329,31 @@ pub fn design(asked: Request) -> Pair {
   Pair { request, gear, mate, spread: apart.spread }
 }
 
+pub fn design(request: Request) -> Pair {
+  // The request is kept, but for a distance that's the same as the one that the pair gets anyway.
+  claim if succeeds and not identical(result.request, request) {
+    identical(result.request, request.with_distance(none))
+      and request.sizes.distance is some(chosen)
+      and (chosen.to_fixed(2) == result.distance().to_fixed(2)
+        or (chosen - result.distance()).abs() <= 1e-6)
+  }
+
+  // Any rejection is that of the same pair, with the same sizes or with no distance.
+  claim fails == (design_exactly failed _)
+  claim if fails Rejection.axle_too_wide(_) { design_exactly failed Rejection.axle_too_wide(_) }
+  claim before design_exactly(meant) {
+    identical(meant, request) or identical(meant, request.with_distance(none))
+  }
+
+  design_exactly(as_meant(request))
+}
+
 // Whether two gears are accepted at a distance, which is in hundredths of a millimeter.
 fn is_accepted_at(request: Request, distance: Int) -> Bool {
   chosen = Thickness.of(F64(distance) / 100.0) else return false
-  _ = design(request.with_distance(chosen)) catch _ { return false }
+
+  // This isn't a call of `design`, whose failures main takes to be rejections of the user's pairs.
+  _ = design_exactly(as_meant(request.with_distance(chosen))) catch _ { return false }
   true
 }
 

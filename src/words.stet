@@ -146,27 +146,11 @@ pub fn summary(pair: Pair, paging: [Text] = []) -> Text {
   "{pair.request.name()} ({sizes(pair)})\n  {lines.join("\n  ")}"
 }
 
-// Adds advice to a reason that another distance might mend.
-fn with_advice(reason: Str, request: Request) -> Text {
-  chosen = request.sizes.distance else return "{reason}. Use more teeth or less play"
-  if pair.nearest_accepted(request, chosen) is some(nearest) {
-    (bound, size) = if nearest > chosen { ("least", "smaller") } else { ("most", "larger") }
-    return "{reason}. Use a distance of at {bound} {mm(nearest)}, or a {size} module"
-  }
-
-  usual = request.with_distance(none)
-  _ = pair.design(usual) catch rejection { return why_rejected(rejection, usual) }
-
-  // The usual distance works, but it's over 1,000 mm, so it can't be chosen.
-  "{reason}. Use a smaller module, or no distance"
-}
-
-pub fn why_rejected(rejection: Rejection, request: Request) -> Text {
+// The `advice` is for the two reasons that another distance might mend.
+fn explain(rejection: Rejection, advice: Str = "Use more teeth or less play") -> Text {
   match rejection {
-    :lets_go(contact) => {
-      ratio = "contact ratio {rounded_down(contact)}, needs 1"
-      with_advice("one tooth would let go before the next takes over ({ratio})", request)
-    }
+    :lets_go(contact) => "one tooth would let go before the next takes over "
+      + "(contact ratio {rounded_down(contact)}, needs 1). {advice}"
     :too_much_play => "that much play leaves no tooth. Use less play or a larger module"
     :blade_too_wide(widest) => "the blade can't turn between the teeth. "
       + "Use one under {rounded_down(widest)} mm, or a larger module"
@@ -175,7 +159,21 @@ pub fn why_rejected(rejection: Rejection, request: Request) -> Text {
     :ring_too_small => "the gear's tips would hit the ring's. Give the ring more teeth"
     :too_far(usual, most) => "the axles are usually {mm(usual)} apart, "
       + "and can only be moved {mm(most)}. Use a different module"
-    :undercut(gear) =>
-      with_advice("the {part_name(gear)} would be undercut at that distance", request)
+    :undercut(gear) => "the {part_name(gear)} would be undercut at that distance. {advice}"
   }
+}
+
+pub fn why_rejected(rejection: Rejection, request: Request) -> Text {
+  chosen = request.sizes.distance else return explain(rejection)
+  if rejection is not :lets_go(_) | :undercut(_) { return explain(rejection) }
+
+  if pair.nearest_accepted(request, chosen) is some(nearest) {
+    (bound, size) = if nearest > chosen { ("least", "smaller") } else { ("most", "larger") }
+    return explain(rejection, "Use a distance of at {bound} {mm(nearest)}, or a {size} module")
+  }
+
+  _ = pair.design(request.with_distance(none)) catch usual { return explain(usual) }
+
+  // The usual distance works, but it's over 1,000 mm, so it can't be chosen.
+  explain(rejection, "Use a smaller module, or no distance")
 }
