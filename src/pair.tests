@@ -51,6 +51,13 @@ test "the usual distance gives the usual parts, so twins stay twins" {
   expect pair.distinct_parts() == usual.distinct_parts()
 }
 
+test "twins stay twins at a usual distance that ends in half a hundredth" {
+  thousandths = 105 + 10 * each(0..100)
+  sizes = Sizes { module: F64(thousandths) / 1000.0, play: 0.0, blade: 0.0, axle: 0.1 }
+  at_usual = Sizes { ..sizes, distance: F64(21 * thousandths) / 1000.0 }
+  expect ask(21, :gear, 21, at_usual) == ask(21, :gear, 21, sizes)
+}
+
 test "a distance may be just one module from the usual one, however the numbers round" {
   tenths = each(1..=99)
   side = each(-1, 1)
