@@ -51,6 +51,7 @@ If two pairs have to share their axles, or your frame is already drilled, give `
 
 - The distance can be up to one module either side of the pair's usual one, going by the printed figures. Beyond that, use a different module.
 - A distance that prints the same as the usual one means the usual one, so you get the same gears as without it.
+- The distance to drill at is printed to 0.01 mm. If yours is accepted and its rounded figure wouldn't be, it's printed in full.
 - Closer axles shift the gear in, and a gear under 40 teeth may be undercut before it has gone a whole module. That pair is rejected. Two gears under 18 teeth can only be moved apart.
 - If a gear would be undercut or a tooth would let go, you're told the nearest distance that's accepted with your other sizes. If there's none, you get the rejection that the pair gets without a distance.
 - A distance that would apply to a ring or a rack is a wrong command line. If the run has one of those, give the other pairs their own distances.
@@ -90,17 +91,20 @@ If one of the last two ever failed, that would be a bug, and the program would s
 - Each part's flanks are set to go down as far as its mate's tips come.
 - The room that's set aside for cutouts leaves your hub and rim, and at most 0.02 mm more. A cutout may not fill that room, so the wood can be thicker.
 - A gear is shifted by the least that keeps a 20° rack from undercutting it, and not at all from 18 teeth up. The exception is the gear that's shifted to fit a distance, which is checked as above.
-- If you choose a distance, that's the distance to drill at, before it's rounded for printing. That the gears run there, and the limit of one module, are only tested. So is the distance to drill at when you don't choose one.
-- A rejection never blames the axle if its hole is inside the roots of each of the pair's gears.
+- If you choose a distance, that's the distance to drill at, before it's rounded for printing. The exception is one that's the same, to two decimals, as the distance that the pair gets without it. That the gears run there, and the limit of one module, are only tested. So is the distance to drill at when you don't choose one.
+- A rejection never blames the axle if its hole is inside the roots of each of the pair's gears. If no distance would do, those are the gears at the usual distance.
 - If a pair's blade is over 0.6 mm, its heading ends with the warning, on one sheet or on pages. The number in the warning, and that other pairs get none, are only tested.
 - A template is given the fewest pages that hold it, upright or turned a quarter turn, with 10 mm overlaps. So it's never split if it fits on one page in one of those two ways, and it's only turned if that saves pages. Measuring the template and the room on a page is only tested.
 - No template is given over 50 pages.
 - If any pair is rejected, no drawing is printed or saved, and the exit code is 1. The same goes for a pair that can't be read, with 2.
+- Nothing is saved under a name that ends in `.pdf`, nor pages under one that ends in `.svg`, and the exit code is 2.
 - Once the command line is read, the exit code is only 0 if the drawing was written, and it's 3 if the write returns an error. A closed pipe on standard output ends the program before that, which is only tested.
 
 **Only tested.** Tests read the SVG back, and saw the templates out by taking half a blade from each side of the line.
 - The sawn parts are put on axles at their crosshairs, as far apart as the drawing says, and turned. With the requested play taken up either way, they touch and don't overlap at each position that's tried, to within 0.008 mm. So do the outlines before they're printed, to within 0.005 mm.
 - Pairs with a chosen distance are sawn and turned in the same way, from a module closer to a module farther. A close-up shows the tooth that's on the template.
+- A distance up to 1,000 mm that you're told to drill two gears at is accepted, and the usual one gives the usual drawing. A distance is too far just when the rejection's figures say so.
+- The distance that a rejection advises is the nearest that's accepted, as found by trying every hundredth of a millimeter.
 - The sawn teeth have the contact ratio that was worked out, and a pair is accepted right up to where it falls to 1.
 - A ring is rejected as too small just when the corners of its gear's tips would scrape it.
 - An axle is accepted right up to the sawn roots, and rejected beyond them.
