@@ -146,7 +146,9 @@ fn as_meant(request: Request) -> Request {
 fn fits_first(request: Request) -> Bool { request.teeth > request.mate_teeth }
 
 // Works `spacing` backward, from a distance to the shift that gives it.
-fn setting_at(request: Request, usual: Setting, distance: F64) -> Setting {
+fn setting_at(request: Request, usual: Setting, distance: Thickness) -> Setting {
+  claim is_spread_to(request, result.apart.spread, distance)
+
   standard = standard_distance(request)
   stretch = distance / standard
   angle = (pressure_angle.cos() / stretch).acos()
