@@ -211,6 +211,9 @@ test "a seam is warned of just when it's nearer to a gear's center than the axle
     // Only the seam between the rows is near.
     ("20:124,axle=10", Paper.a4, 1),
 
+    // Only the second seam between the rows is near.
+    ("20:252", Paper.a4, 1),
+
     // With three pages each way, the center is in the middle of one.
     ("120:120,axle=185", Paper.letter, 0),
     ("120:120,axle=187", Paper.letter, 1),

@@ -197,6 +197,34 @@ test "a wrong command line exits with 2" with scenarios {
   })
 }
 
+test "a size that's out of range is told its range, as an option or as a pair's own"
+    with scenarios {
+  with_tool(() => {
+    (name, value, as_option, as_own) = each(
+      ("module", "101", "from 0.1 to 100", "a number from 0.1 to 100"),
+      (each("play", "blade"), "-1", "from 0 to 1,000", "a number from 0 to 1,000"),
+      (
+        each("axle", "hub", "rim", "spoke-width", "distance"),
+        "0",
+        "from 0.1 to 1,000",
+        "a number from 0.1 to 1,000",
+      ),
+      ("spokes", "1", "0, or from 2 to 100", "0, or a count from 2 to 100"),
+    )
+    expect run_command("12:36 --{name} {value} -o plan.svg") == CommandResult {
+      exit_code: 2,
+      stderr: "gears: --{name}: has to be {as_option} (see --help)\n",
+    }
+
+    expect run_command("12:36,{name}={value} -o plan.svg") == CommandResult {
+      exit_code: 2,
+      stderr: "gears: 12:36,{name}={value}: expected {name}= and then {as_own}\n",
+    }
+
+    expect read_file("plan.svg") is none
+  })
+}
+
 test "the summary and the headings say what's split, and how many pages to print" with scenarios {
   with_tool(() => {
     (pairs, name, title, remark) = each(
@@ -456,6 +484,11 @@ test "a rejected distance keeps its reason, and is told the nearest that's accep
       ("5:20 --distance 50", "the 20-tooth {undercut}", "least 52.14 mm, or a smaller"),
       ("14:12,distance=53", "the 14-tooth {undercut}", "least 53.72 mm, or a smaller"),
       ("20:20,distance=76", ", needs 1)", "least 79.30 mm, or a smaller"),
+      (
+        "5:40,play=1.2,blade=1.5,distance=91.275",
+        "(contact ratio 0.98, needs 1)",
+        "least 92.54 mm, or a smaller",
+      ),
       ("8:10,distance=42", "(contact ratio 0.95, needs 1)", "most 41.16 mm, or a larger"),
     )
     result = run_command("{text} -o plan.svg")
@@ -481,7 +514,9 @@ test "a distance over 1,000 mm is never advised, as it can't be given" with scen
     expect run_command("10:12,module=87").stderr.contains("Drill the axles 1009.72 mm apart.")
     result = run_command("10:12,module=87,distance=1000")
     expect result.exit_code == 1
-    expect result.stderr.ends_with("at that distance. Use a smaller module, or no distance\n")
+    expect result.stderr.ends_with(
+      "the 12-tooth gear would be undercut at that distance. Use a smaller module, or no distance\n"
+    )
   })
 }
 

@@ -94,6 +94,22 @@ test "a shift to fit a distance has no line if it's under 0.005 mm" {
     == ["The 40-tooth gear is shifted {way} 0.01 mm to fit the distance."]
 }
 
+test "a gear that's shifted in is told how much its tips are shortened" {
+  expect remarks(designed("18:40,distance=112.1"))
+    .has("The 40-tooth gear has its tips shortened by 1.07 mm.")
+}
+
+// Which way these go depends on the order in which the lengths are added up.
+test "a distance that ends in half a hundredth is printed as it always has been" {
+  (text, distance) = each(
+    ("24:27,module=2.67", "68.09"),
+    ("42:19,module=0.27,play=0,blade=0,axle=1", "8.23"),
+    ("35:8,module=2.8,distance=62.065", "62.07"),
+    ("26:35,module=4.9,distance=149.435", "149.43"),
+  )
+  expect drilling(designed(text)) == "Drill the axles {distance} mm apart."
+}
+
 test "parts share a name just when they're twins, and are called by it everywhere" {
   kind = each(Kind.all)
   moved = if kind is :gear { each(0.0, -0.5, 0.02, 1.5) } else { 0.0 }
