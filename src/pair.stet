@@ -3,10 +3,11 @@ import math { pi }
 import ./form { Form, involute, pressure_angle }
 import ./part { Part }
 import ./request { Request, Thickness }
+import ./rounding
 import ./words
 
-// Two distances that differ by no more than this are the same but for rounding.
-const rounding = 1e-9
+// Two distances that differ by no more than this are the same but for errors of arithmetic.
+const noise = 1e-9
 
 pub type Pair {
   pub readonly request: Request,
@@ -119,16 +120,11 @@ fn usual_distance(request: Request) -> F64 {
   axle_distance(request, usual_setting(request).apart.spread)
 }
 
-// A length as it's printed. Multiplying by 100 would round some ties the other way.
-fn hundredths(length: F64) -> Int {
-  length.to_fixed(2).replace(".", "").to_int() else panic("a length is finite")
-}
-
-// The closest and the widest that two gears' axles may be moved to, in hundredths of a millimeter.
-fn distance_limits(request: Request) -> (Int, Int) {
-  usual = hundredths(usual_distance(request))
-  most = hundredths(request.sizes.module)
-  (usual - most, usual + most)
+// The closest and the widest that two gears' axles may be moved to, going by the printed figures.
+fn distance_limits(request: Request) -> (F64, F64) {
+  usual = rounding.as_printed(usual_distance(request))
+  most = rounding.as_printed(request.sizes.module)
+  ((usual - most).round_to(2), (usual + most).round_to(2))
 }
 
 // A distance that prints as the usual one means the usual one.
@@ -138,7 +134,7 @@ fn as_meant(request: Request) -> Request {
   usual = usual_distance(plain)
 
   // The same distance can print in two ways if it ends in half a hundredth.
-  is_usual = chosen.to_fixed(2) == usual.to_fixed(2) or (chosen - usual).abs() <= rounding
+  is_usual = rounding.prints_same(chosen, usual) or (chosen - usual).abs() <= noise
   if is_usual { plain } else { request }
 }
 
@@ -191,7 +187,7 @@ fn setting(request: Request) -> Setting {
   usual = usual_setting(request)
   distance = request.sizes.distance else return usual
   (closest, widest) = distance_limits(request)
-  if not (F64(closest) / 100.0 <= distance <= F64(widest) / 100.0) {
+  if not (closest <= distance <= widest) {
     fail Rejection.too_far(usual_distance(request), request.sizes.module)
   }
 
@@ -350,32 +346,19 @@ pub fn design(request: Request) -> Pair {
   design_exactly(as_meant(request))
 }
 
-// Whether two gears are accepted at a distance, which is in hundredths of a millimeter.
-fn is_accepted_at(request: Request, distance: Int) -> Bool {
-  chosen = Thickness.of(F64(distance) / 100.0) else return false
+fn is_accepted_at(request: Request, distance: F64) -> Bool {
+  chosen = Thickness.of(distance) else return false
 
   // This isn't a call of `design`, whose failures main takes to be rejections of the user's pairs.
   _ = design_exactly(as_meant(request.with_distance(chosen))) catch _ { return false }
   true
 }
 
-// Of the hundredths from `low` to `high` that pass a test, the nearest to a length, or the higher
-// of two that are as near.
-fn nearest_where(low: Int, high: Int, length: F64, passes: fn(Int) -> Bool) -> Int? {
-  var nearest: Int? = none
-  for trial in low..=high {
-    if nearest is some(found) and length < F64(found + trial) / 200.0 { break }
-    if passes(trial) { nearest = trial }
-  }
-
-  nearest
-}
-
 // The nearest distance to `chosen`, in whole hundredths of a millimeter, that's accepted. They're
 // tried in turn, since a blade or an axle can rule out some in the middle of the rest.
 pub fn nearest_accepted(request: Request, chosen: F64) -> F64? {
   (closest, widest) = distance_limits(request)
-  F64(try nearest_where(closest, widest, chosen, trial => is_accepted_at(request, trial))) / 100.0
+  rounding.nearest_where(closest, widest, chosen, trial => is_accepted_at(request, trial))
 }
 
 pub fn Pair.contact(self) -> F64 { contact_ratio(@gear, @mate, @spread) }
@@ -394,7 +377,8 @@ pub fn Pair.distance(self) -> F64 {
 
 // Whether a chosen distance is only just accepted, and wouldn't be if it were rounded for printing.
 pub fn Pair.needs_exact_distance(self) -> Bool {
-  @request.sizes.distance is not none and not is_accepted_at(@request, hundredths(@distance()))
+  @request.sizes.distance is not none
+    and not is_accepted_at(@request, rounding.as_printed(@distance()))
 }
 
 // The gear that's shifted to fit a distance, if one was chosen.

@@ -77,14 +77,6 @@ expect ask(8, :gear, 9, Sizes { distance: 41.0 }) fails :lets_go(_)
 expect ask(20, :gear, 40, Sizes { distance: 122.0, blade: 5.0 }) fails :blade_too_wide(_)
 expect ask(20, :gear, 40, Sizes { distance: 122.0, axle: 75.0 }) fails :axle_too_wide(_)
 
-test "of two distances that are as near, the wider is advised" {
-  (lower, higher) = each((4950, 5050), (5213, 5214), (10, 99_999))
-  middle = "{(lower + higher) * 5}e-3".to_float() else panic("expected a number")
-  expect nearest_where(10, 100_000, middle, trial => trial == lower or trial == higher) == higher
-  expect nearest_where(10, 100_000, middle - 1e-9, trial => trial == lower or trial == higher)
-    == lower
-}
-
 expect ask(12, :ring, 48).distance() == 72.0
 expect ask(4, :gear, 40) fails :lets_go(_)
 expect ask(6, :gear, 6) fails :lets_go(_)

@@ -3,6 +3,7 @@ import ./grid { Grid }
 import ./pair { Pair, Rejection }
 import ./part { Part }
 import ./request { Request, Sizes }
+import ./rounding
 import ./spokes
 
 // Below this contact ratio, a small slip of the saw is enough to make a tooth let go early.
@@ -11,12 +12,11 @@ const comfortable_contact = 1.1
 // A blade that's said to be wider than this may have been given by its depth from teeth to back.
 const widest_usual_cut = 0.6
 
-pub fn mm(length: F64) -> Text { "{length.to_fixed(2)} mm" }
+pub fn mm(length: F64) -> Text { "{rounding.digits(length)} mm" }
 
 // How far a gear is shifted, which mustn't sound as if it weren't.
 pub fn shift(gear: Part) -> Text {
-  rounded = mm(gear.form.shift)
-  if rounded == "0.00 mm" { "less than 0.01 mm" } else { rounded }
+  if rounding.prints_as_zero(gear.form.shift) { "less than 0.01 mm" } else { mm(gear.form.shift) }
 }
 
 // For limits, where rounding up would make a number that fails look like one that passes.
@@ -75,7 +75,7 @@ pub fn motion(pair: Pair) -> Text {
 fn remark_on_shift(pair: Pair, part: Part) -> Text? {
   outward = part.form.shift
   if pair.fitted_gear() == part {
-    if outward.abs() < 0.005 { return none }
+    if rounding.prints_as_zero(outward) { return none }
     way = if outward > 0.0 { "out" } else { "in" }
     return "The {part_name(part)} is shifted {way} {mm(outward.abs())} to fit the distance."
   }
@@ -107,9 +107,8 @@ pub fn remarks(pair: Pair, paging: [Text] = []) -> List<Text> {
   for part in pair.distinct_parts() {
     if remark_on_shift(pair, part) is some(remark) { lines.push(remark) }
 
-    // Less than this would print as 0.00.
     shortening = part.form.full_height() - part.tip
-    if shortening >= 0.005 {
+    if not rounding.prints_as_zero(shortening) {
       lines.push("The {part_name(part)} has its tips shortened by {mm(shortening)}.")
     }
 
