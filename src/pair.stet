@@ -1,21 +1,22 @@
 // Fits two parts to each other, or says why they won't run together.
-import math { pi }
 import ./form { Form, involute, pressure_angle }
 import ./part { Part }
+import ./rejection { Rejection }
 import ./request { Request, Thickness }
 import ./rounding
+import ./setting { Setting, is_spread_to, is_usual_shift }
 import ./words
 
-// Two distances that differ by no more than this are the same but for errors of arithmetic.
-const noise = 1e-9
-
 pub type Pair {
-  pub readonly request: Request,
+  pub readonly request: Request,  // This has no distance if the chosen one means the usual one.
   pub readonly gear: Part,
   pub readonly mate: Part,
 
   // How much farther apart the two sit than their pitch lines would put them.
   pub readonly spread: F64,
+
+  // The gear that's shifted to fit a distance, if there is one.
+  pub readonly fitted_gear: Part?,
 }
   // With these very teeth, set this far apart, the next takes over before the last one lets go.
   claim contact_ratio(@gear, @mate, @spread) >= 1.0
@@ -57,154 +58,13 @@ pub type Pair {
   claim if @mate.form.kind is :gear { @request.sizes.axle < 2.0 * @mate.radius_at(@mate.root()) }
   claim if @mate.form.kind is :ring { not tips_collide(@gear, @mate) }
 
-// The least that clears a rack, and 0 from 18 teeth up.
-spec fn is_usual_shift(teeth: Int, module: F64, shift: F64) -> Bool {
-  form.clears_a_rack(teeth, module, shift)
-    and if teeth >= 18 { shift == 0.0 } else { not form.clears_a_rack(teeth, module, shift - 1e-6) }
-}
-
-pub type Rejection =
-  | lets_go(contact: F64)
-  | too_much_play
-  | blade_too_wide(widest: F64)
-  | axle_too_wide(widest: F64)
-  | ring_too_small
-  | too_far(usual: F64, most: F64)
-  | undercut(gear: Part)
-
-// Two gears that are shifted outward sit farther apart, and push on each other at a steeper angle.
-data Spacing {
-  spread: F64 = 0.0,
-  stretch: F64 = 1.0,  // The circles that roll on each other, as a multiple of the pitch circles.
-  slack: F64 = 0.0,    // The string between the two pitch circles.
-}
-
-// How far apart two gears would sit if neither were shifted.
-fn standard_distance(request: Request) -> F64 {
-  F64(request.teeth + request.mate_teeth) * request.sizes.module / 2.0
-}
-
-fn axle_distance(request: Request, spread: F64) -> F64 {
-  module = request.sizes.module
-  F64(request.mate_teeth) * module / 2.0 + F64(request.teeth) * module / 2.0 + spread
-}
-
-fn spacing(request: Request, total_shift: F64) -> Spacing {
-  if total_shift == 0.0 { return Spacing {} }
-  standard = standard_distance(request)
-  wanted = involute(pressure_angle) + total_shift * pressure_angle.tan() / standard
-  angle = form.last_where(pressure_angle, pi / 2.0, trial => involute(trial) <= wanted)
-  stretch = pressure_angle.cos() / angle.cos()
-  Spacing {
-    spread: standard * (stretch - 1.0),
-    stretch,
-    slack: standard * (stretch * angle.sin() - pressure_angle.sin()),
-  }
-}
-
-// How far each part is shifted, and the spacing at which they then run.
-data Setting { shift: F64, mate_shift: F64, apart: Spacing }
-
-fn usual_setting(request: Request) -> Setting {
-  // A ring or a rack can't be undercut, so it gives way by as much as its gear is shifted.
-  shift = form.shift_against_undercut(request.teeth, request.sizes.module)
-  mate_shift = match request.mate {
-    :gear => form.shift_against_undercut(request.mate_teeth, request.sizes.module)
-    :ring | :rack => -shift
-  }
-
-  Setting { shift, mate_shift, apart: spacing(request, shift + mate_shift) }
-}
-
-fn usual_distance(request: Request) -> F64 {
-  axle_distance(request, usual_setting(request).apart.spread)
-}
-
-// The closest and the widest that two gears' axles may be moved to, going by the printed figures.
-fn distance_limits(request: Request) -> (F64, F64) {
-  usual = rounding.as_printed(usual_distance(request))
-  most = rounding.as_printed(request.sizes.module)
-  ((usual - most).round_to(2), (usual + most).round_to(2))
-}
-
-// A distance that prints as the usual one means the usual one.
-fn as_meant(request: Request) -> Request {
-  chosen = request.sizes.distance else return request
-  plain = request.with_distance(none)
-  usual = usual_distance(plain)
-
-  // The same distance can print in two ways if it ends in half a hundredth.
-  is_usual = rounding.prints_same(chosen, usual) or (chosen - usual).abs() <= noise
-  if is_usual { plain } else { request }
-}
-
-// The gear with more teeth is shifted to fit a distance, or the second if they're equal.
-fn fits_first(request: Request) -> Bool { request.teeth > request.mate_teeth }
-
-// Works `spacing` backward, from a distance to the shift that gives it.
-fn setting_at(request: Request, usual: Setting, distance: Thickness) -> Setting {
-  claim is_spread_to(request, result.apart.spread, distance)
-
-  standard = standard_distance(request)
-  stretch = distance / standard
-  angle = (pressure_angle.cos() / stretch).acos()
-  total_shift = (involute(angle) - involute(pressure_angle)) * standard / pressure_angle.tan()
-  apart = Spacing {
-    spread: distance - standard,
-    stretch,
-    slack: distance * angle.sin() - standard * pressure_angle.sin(),
-  }
-
-  if fits_first(request) {
-    return Setting { ..usual, shift: total_shift - usual.mate_shift, apart }
-  }
-
-  Setting { ..usual, mate_shift: total_shift - usual.shift, apart }
-}
-
-// Whether two gears that sit `spread` beyond their pitch circles are `distance` apart.
-spec fn is_spread_to(request: Request, spread: F64, distance: F64) -> Bool {
-  radius = F64(request.teeth) * request.sizes.module / 2.0
-  mate_radius = F64(request.mate_teeth) * request.sizes.module / 2.0
-  (mate_radius + radius + spread - distance).abs() <= 1e-6
-}
-
-fn setting(request: Request) -> Setting {
-  claim if request.sizes.distance is none { succeeds and identical(result, usual_setting(request)) }
-  claim if succeeds and request.sizes.distance is some(distance) {
-    is_spread_to(request, result.apart.spread, distance)
-  }
-
-  claim if succeeds and (request.sizes.distance is none or request.teeth <= request.mate_teeth) {
-    is_usual_shift(request.teeth, request.sizes.module, result.shift)
-  }
-
-  claim if succeeds and (request.sizes.distance is none or request.teeth > request.mate_teeth) {
-    request.mate is not :gear
-      or is_usual_shift(request.mate_teeth, request.sizes.module, result.mate_shift)
-  }
-
-  usual = usual_setting(request)
-  distance = request.sizes.distance else return usual
-  (closest, widest) = distance_limits(request)
-  if not (closest <= distance <= widest) {
-    fail Rejection.too_far(usual_distance(request), request.sizes.module)
-  }
-
-  // With a tiny module, the base circles can overlap, which leaves no string to touch along.
-  if distance <= standard_distance(request) * pressure_angle.cos() { fail Rejection.lets_go(0.0) }
-  setting_at(request, usual, distance)
-}
-
 // Moving the axles closer shifts a gear in, which can only go so far.
 fn check_undercut(request: Request, chosen: Setting, fitted: Part) {
-  claim if request.sizes.distance is none { succeeds }
-  claim if succeeds and request.sizes.distance is not none {
+  claim if succeeds {
     form.clears_a_rack(request.teeth, request.sizes.module, chosen.shift)
       and form.clears_a_rack(request.mate_teeth, request.sizes.module, chosen.mate_shift)
   }
 
-  if request.sizes.distance is none { return }
   module = request.sizes.module
   is_clear = form.is_enough_shift(request.teeth, module, chosen.shift)
     and form.is_enough_shift(request.mate_teeth, module, chosen.mate_shift)
@@ -283,12 +143,18 @@ fn check_fit(gear: Part, mate: Part, sizes: request.Sizes) {
   if not (sizes.axle < widest_axle) { fail Rejection.axle_too_wide(widest_axle) }
 }
 
-// Designs a pair for exactly the distance in its request, if it has one.
-fn design_exactly(request: Request) -> Pair {
-  claim if succeeds { identical(result.request, request) }
-  claim if succeeds and request.sizes.distance is none {
-    identical(result.spread, usual_setting(request).apart.spread)
-  }
+// The request is kept, but for a distance that's the same as the one that the pair gets anyway.
+spec fn is_for(pair: Pair, request: Request) -> Bool {
+  identical(pair.request, request)
+    or (identical(pair.request, request.with_distance(none))
+      and request.sizes.distance is some(chosen)
+      and (chosen.to_fixed(2) == pair.distance().to_fixed(2)
+        or (chosen - pair.distance()).abs() <= 1e-6))
+}
+
+// Shapes both parts for their setting, and checks that they run together.
+fn assemble(request: Request) -> Pair {
+  claim if succeeds { is_for(result, request) }
 
   // Only `check_fit` can blame the axle, and it's asked about the axle that was requested.
   claim if fails Rejection.axle_too_wide(_) { check_fit failed Rejection.axle_too_wide(_) }
@@ -305,8 +171,8 @@ fn design_exactly(request: Request) -> Pair {
   module = sizes.module
   if request.mate is :ring and request.mate_teeth <= request.teeth { fail Rejection.ring_too_small }
 
-  chosen = setting(request)
-  Setting { shift, mate_shift, apart } = chosen
+  chosen = setting.choose(request)
+  Setting { shift, mate_shift, apart, fitted } = chosen
   thinning = sizes.play / 2.0 / apart.stretch
   gear_form = Form { kind: :gear, teeth: request.teeth, module, shift, thinning }
   mate_form = Form { ..gear_form, kind: request.mate, teeth: request.mate_teeth, shift: mate_shift }
@@ -323,41 +189,35 @@ fn design_exactly(request: Request) -> Pair {
   contact = contact_ratio(gear, mate, apart.spread)
   if not (contact >= 1.0) { fail Rejection.lets_go(contact) }
   check_fit(gear, mate, sizes)
-  check_undercut(request, chosen, if fits_first(request) { gear } else { mate })
-  Pair { request, gear, mate, spread: apart.spread }
+  fitted_gear = fitted.map(side => if side is :gear { gear } else { mate })
+  if fitted_gear is some(part) { check_undercut(request, chosen, part) }
+
+  meant = if fitted is none { request.with_distance(none) } else { request }
+  Pair { request: meant, gear, mate, spread: apart.spread, fitted_gear }
 }
 
 pub fn design(request: Request) -> Pair {
-  // The request is kept, but for a distance that's the same as the one that the pair gets anyway.
-  claim if succeeds and not identical(result.request, request) {
-    identical(result.request, request.with_distance(none))
-      and request.sizes.distance is some(chosen)
-      and (chosen.to_fixed(2) == result.distance().to_fixed(2)
-        or (chosen - result.distance()).abs() <= 1e-6)
-  }
+  claim if succeeds { is_for(result, request) }
 
-  // Any rejection is that of the same pair, with the same sizes or with no distance.
-  claim fails == (design_exactly failed _)
-  claim if fails Rejection.axle_too_wide(_) { design_exactly failed Rejection.axle_too_wide(_) }
-  claim before design_exactly(meant) {
-    identical(meant, request) or identical(meant, request.with_distance(none))
-  }
+  // Any rejection is that of the same pair, with the same sizes.
+  claim fails == (assemble(request) failed _)
+  claim if fails Rejection.axle_too_wide(_) { assemble(request) failed Rejection.axle_too_wide(_) }
 
-  design_exactly(as_meant(request))
+  assemble(request)
 }
 
 fn is_accepted_at(request: Request, distance: F64) -> Bool {
   chosen = Thickness.of(distance) else return false
 
   // This isn't a call of `design`, whose failures main takes to be rejections of the user's pairs.
-  _ = design_exactly(as_meant(request.with_distance(chosen))) catch _ { return false }
+  _ = assemble(request.with_distance(chosen)) catch _ { return false }
   true
 }
 
 // The nearest distance to `chosen`, in whole hundredths of a millimeter, that's accepted. They're
 // tried in turn, since a blade or an axle can rule out some in the middle of the rest.
 pub fn nearest_accepted(request: Request, chosen: F64) -> F64? {
-  (closest, widest) = distance_limits(request)
+  (closest, widest) = setting.distance_limits(request)
   rounding.nearest_where(closest, widest, chosen, trial => is_accepted_at(request, trial))
 }
 
@@ -369,7 +229,7 @@ pub fn Pair.distance(self) -> F64 {
 
   radius = @gear.radius_at(0.0)
   match @mate.form.kind {
-    :gear => axle_distance(@request, @spread)
+    :gear => setting.axle_distance(@request, @spread)
     :ring => @mate.radius_at(0.0) - radius
     :rack => radius - @mate.back()
   }
@@ -379,12 +239,6 @@ pub fn Pair.distance(self) -> F64 {
 pub fn Pair.needs_exact_distance(self) -> Bool {
   @request.sizes.distance is not none
     and not is_accepted_at(@request, rounding.as_printed(@distance()))
-}
-
-// The gear that's shifted to fit a distance, if one was chosen.
-pub fn Pair.fitted_gear(self) -> Part? {
-  if @request.sizes.distance is none { return none }
-  if fits_first(@request) { @gear } else { @mate }
 }
 
 // Both parts, or just one if they're twins.

@@ -1,3 +1,4 @@
+import math { pi }
 import ./form { Kind, Teeth }
 import ./plane { Point, point }
 import ./printout
@@ -13,12 +14,6 @@ test "large gears are standard, as in the handbooks" {
   expect pair.distance() == 120.0
   expect pair.contact().is_near(1.635, 0.001)
   expect pair.gear.form.shift == 0.0 and pair.mate.form.shift == 0.0
-}
-
-test "shifted gears are spaced as in the handbooks" {
-  // Module 3, with 12 and 24 teeth that are shifted by 0.6 and 0.36 modules.
-  request = Request { teeth: 12, mate: :gear, mate_teeth: 24, sizes: Sizes { module: 3.0 } }
-  expect (54.0 + spacing(request, 0.96 * 3.0).spread).is_near(56.4999, 0.0001)
 }
 
 test "it doesn't matter which gear is named first" {

@@ -1,7 +1,8 @@
 // What's said about a pair, in the summary and on the drawing.
 import ./grid { Grid }
-import ./pair { Pair, Rejection }
+import ./pair { Pair }
 import ./part { Part }
+import ./rejection { Rejection }
 import ./request { Request, Sizes }
 import ./rounding
 import ./spokes
@@ -74,7 +75,7 @@ pub fn motion(pair: Pair) -> Text {
 
 fn remark_on_shift(pair: Pair, part: Part) -> Text? {
   outward = part.form.shift
-  if pair.fitted_gear() == part {
+  if pair.fitted_gear == part {
     if rounding.prints_as_zero(outward) { return none }
     way = if outward > 0.0 { "out" } else { "in" }
     return "The {part_name(part)} is shifted {way} {mm(outward.abs())} to fit the distance."

@@ -206,7 +206,7 @@ fn nearest_by_trial(text: Str, distance: Int) -> F64? {
 
 // The words for a rejection that another distance might mend.
 fn reason_for_advice(text: Str) -> Text? {
-  _ = designed(text) catch pair.Rejection(rejection) {
+  _ = designed(text) catch Rejection(rejection) {
     if rejection is :lets_go(_) { return "one tooth would let go" }
     if rejection is :undercut(_) { return "gear would be undercut" }
     return none
