@@ -2,6 +2,7 @@
 import cli
 import io
 import system
+import ./advice
 import ./booklet
 import ./pair { Pair }
 import ./paper { Paper }
@@ -156,7 +157,7 @@ fn main() -> u8 {
   var pairs = List<Pair>(), plans = List<Plan>()
   for at, wanted in requests {
     designed = pair.design(wanted) catch rejection {
-      report_rejection(options.pairs[at], words.why_rejected(rejection, wanted))
+      report_rejection(options.pairs[at], words.why_rejected(advice.verdict(wanted, rejection)))
       continue
     }
 

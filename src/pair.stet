@@ -206,19 +206,12 @@ pub fn design(request: Request) -> Pair {
   assemble(request)
 }
 
-fn is_accepted_at(request: Request, distance: F64) -> Bool {
+pub fn is_accepted_at(request: Request, distance: F64) -> Bool {
   chosen = Thickness.of(distance) else return false
 
   // This isn't a call of `design`, whose failures main takes to be rejections of the user's pairs.
   _ = assemble(request.with_distance(chosen)) catch _ { return false }
   true
-}
-
-// The nearest distance to `chosen`, in whole hundredths of a millimeter, that's accepted. They're
-// tried in turn, since a blade or an axle can rule out some in the middle of the rest.
-pub fn nearest_accepted(request: Request, chosen: F64) -> F64? {
-  (closest, widest) = setting.distance_limits(request)
-  rounding.nearest_where(closest, widest, chosen, trial => is_accepted_at(request, trial))
 }
 
 pub fn Pair.contact(self) -> F64 { contact_ratio(@gear, @mate, @spread) }

@@ -1,9 +1,10 @@
 // What's said about a pair, in the summary and on the drawing.
+import ./advice { Advice, Verdict }
 import ./grid { Grid }
 import ./pair { Pair }
 import ./part { Part }
 import ./rejection { Rejection }
-import ./request { Request, Sizes }
+import ./request { Sizes }
 import ./rounding
 import ./spokes
 
@@ -146,34 +147,34 @@ pub fn summary(pair: Pair, paging: [Text] = []) -> Text {
   "{pair.request.name()} ({sizes(pair)})\n  {lines.join("\n  ")}"
 }
 
-// The `advice` is for the two reasons that another distance might mend.
-fn explain(rejection: Rejection, advice: Str = "Use more teeth or less play") -> Text {
-  match rejection {
+fn reason_text(reason: Rejection) -> Text {
+  match reason {
     :lets_go(contact) => "one tooth would let go before the next takes over "
-      + "(contact ratio {rounded_down(contact)}, needs 1). {advice}"
-    :too_much_play => "that much play leaves no tooth. Use less play or a larger module"
-    :blade_too_wide(widest) => "the blade can't turn between the teeth. "
-      + "Use one under {rounded_down(widest)} mm, or a larger module"
-    :axle_too_wide(widest) => "the axle hole would cut through the roots. "
-      + "Use an axle well under {rounded_down(widest)} mm, or a larger module"
-    :ring_too_small => "the gear's tips would hit the ring's. Give the ring more teeth"
-    :too_far(usual, most) => "the axles are usually {mm(usual)} apart, "
-      + "and can only be moved {mm(most)}. Use a different module"
-    :undercut(gear) => "the {part_name(gear)} would be undercut at that distance. {advice}"
+      + "(contact ratio {rounded_down(contact)}, needs 1)"
+    :too_much_play => "that much play leaves no tooth"
+    :blade_too_wide(_) => "the blade can't turn between the teeth"
+    :axle_too_wide(_) => "the axle hole would cut through the roots"
+    :ring_too_small => "the gear's tips would hit the ring's"
+    :too_far(usual, most) =>
+      "the axles are usually {mm(usual)} apart, and can only be moved {mm(most)}"
+    :undercut(gear) => "the {part_name(gear)} would be undercut at that distance"
   }
 }
 
-pub fn why_rejected(rejection: Rejection, request: Request) -> Text {
-  chosen = request.sizes.distance else return explain(rejection)
-  if rejection is not :lets_go(_) | :undercut(_) { return explain(rejection) }
-
-  if pair.nearest_accepted(request, chosen) is some(nearest) {
-    (bound, size) = if nearest > chosen { ("least", "smaller") } else { ("most", "larger") }
-    return explain(rejection, "Use a distance of at {bound} {mm(nearest)}, or a {size} module")
+fn advice_text(advice: Advice) -> Text {
+  match advice {
+    :more_teeth_or_less_play => "Use more teeth or less play"
+    :less_play => "Use less play or a larger module"
+    :blade_under(widest) => "Use one under {rounded_down(widest)} mm, or a larger module"
+    :axle_under(widest) => "Use an axle well under {rounded_down(widest)} mm, or a larger module"
+    :larger_ring => "Give the ring more teeth"
+    :different_module => "Use a different module"
+    :distance_at_least(nearest) => "Use a distance of at least {mm(nearest)}, or a smaller module"
+    :distance_at_most(nearest) => "Use a distance of at most {mm(nearest)}, or a larger module"
+    :no_distance => "Use a smaller module, or no distance"
   }
+}
 
-  _ = pair.design(request.with_distance(none)) catch usual { return explain(usual) }
-
-  // The usual distance works, but it's over 1,000 mm, so it can't be chosen.
-  explain(rejection, "Use a smaller module, or no distance")
+pub fn why_rejected(verdict: Verdict) -> Text {
+  "{reason_text(verdict.reason)}. {advice_text(verdict.advice)}"
 }

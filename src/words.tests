@@ -10,7 +10,7 @@ fn designed(text: Str) -> Pair { pair.design(request.parse(text, Sizes {})) }
 // What a pair is told, or none if it's accepted.
 fn refusal(text: Str) -> Text? {
   wanted = request.parse(text, Sizes {})
-  _ = pair.design(wanted) catch rejection { return why_rejected(rejection, wanted) }
+  _ = pair.design(wanted) catch rejection { return why_rejected(advice.verdict(wanted, rejection)) }
   none
 }
 
@@ -26,12 +26,15 @@ test "a contact ratio under 1.1 gets a warning" {
   expect warned > 10 and designed("9:10,module=10,play=0").contact() > 1.1
 }
 
+expect refusal("20:40,play=1000")
+  == "that much play leaves no tooth. Use less play or a larger module"
+
 test "the blade and the axle that a rejection suggests are accepted" {
   counts = each("7:9", "30:8", "7:ring13", "6:rack3")
   size = each("blade", "axle")
   said = refusal("{counts},{size}=1000") else panic("a size of 1,000 mm was accepted")
-  (_, some(advice)) = said.cut_text("under ") else panic("expected a limit")
-  limit = advice.cut(' ').0.to_float() else panic("expected a number")
+  (_, some(rest)) = said.cut_text("under ") else panic("expected a limit")
+  limit = rest.cut(' ').0.to_float() else panic("expected a number")
   expect designed("{counts},{size}={limit}") succeeds
   expect designed("{counts},{size}={limit + 0.01}") fails _
 }
