@@ -17,6 +17,9 @@ pub type Pair {
 
   // The gear that's shifted to fit a distance, if there is one.
   pub readonly fitted_gear: Part?,
+
+  // A chosen distance that has to be printed in full, as its rounded figure would be rejected.
+  pub readonly exact_distance: F64? = none,
 }
   // With these very teeth, set this far apart, the next takes over before the last one lets go.
   claim contact_ratio(@gear, @mate, @spread) >= 1.0
@@ -196,6 +199,15 @@ fn assemble(request: Request) -> Pair {
   Pair { request: meant, gear, mate, spread: apart.spread, fitted_gear }
 }
 
+// Whether two gears would be accepted at another distance. This doesn't call `design`, whose
+// failures main takes to be rejections of the user's own pairs.
+pub fn is_accepted_at(request: Request, distance: F64) -> Bool {
+  chosen = Thickness.of(distance) else return false
+  _ = assemble(request.with_distance(chosen)) catch _ { return false }
+  true
+}
+
+// The pair that was asked for, with a distance to drill at that's itself accepted.
 pub fn design(request: Request) -> Pair {
   claim if succeeds { is_for(result, request) }
 
@@ -203,15 +215,13 @@ pub fn design(request: Request) -> Pair {
   claim fails == (assemble(request) failed _)
   claim if fails Rejection.axle_too_wide(_) { assemble(request) failed Rejection.axle_too_wide(_) }
 
-  assemble(request)
-}
+  var pair = assemble(request)
+  if pair.request.sizes.distance is some(chosen) {
+    printed = rounding.as_printed(pair.distance())
+    if printed != chosen and not is_accepted_at(request, printed) { pair.exact_distance = chosen }
+  }
 
-pub fn is_accepted_at(request: Request, distance: F64) -> Bool {
-  chosen = Thickness.of(distance) else return false
-
-  // This isn't a call of `design`, whose failures main takes to be rejections of the user's pairs.
-  _ = assemble(request.with_distance(chosen)) catch _ { return false }
-  true
+  pair
 }
 
 pub fn Pair.contact(self) -> F64 { contact_ratio(@gear, @mate, @spread) }
@@ -226,12 +236,6 @@ pub fn Pair.distance(self) -> F64 {
     :ring => @mate.radius_at(0.0) - radius
     :rack => radius - @mate.back()
   }
-}
-
-// Whether a chosen distance is only just accepted, and wouldn't be if it were rounded for printing.
-pub fn Pair.needs_exact_distance(self) -> Bool {
-  @request.sizes.distance is not none
-    and not is_accepted_at(@request, rounding.as_printed(@distance()))
 }
 
 // Both parts, or just one if they're twins.

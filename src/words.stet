@@ -46,13 +46,8 @@ pub fn sawing(pair: Pair) -> Str {
   "Saw down the middle of the line."
 }
 
-// The distance to drill at, which is always one that's accepted.
 pub fn drilling_distance(pair: Pair) -> Text {
-  if pair.request.sizes.distance is some(chosen) and pair.needs_exact_distance() {
-    return "{chosen} mm"
-  }
-
-  mm(pair.distance())
+  if pair.exact_distance is some(exact) { "{exact} mm" } else { mm(pair.distance()) }
 }
 
 pub fn drilling(pair: Pair) -> Text {
