@@ -85,9 +85,6 @@ pub fn Tiling.whole(self) -> Figure {
   Figure { role: @lines.role, shapes: @lines.shapes + captions.shapes }
 }
 
-// One page of a split template. Its `window` and its figures are measured as the template is.
-pub data Tile { row: Int, column: Int, window: Bounds, figures: List<Figure> }
-
 // How far the middle of a line of pages is from the middle of the template, whose center is at
 // `center` from there. An even number of pages has a seam in its middle.
 fn grid_offset(pages: Int, spare: F64, center: F64) -> F64 {
@@ -111,14 +108,43 @@ fn Tiling.first_window(self) -> Bounds {
   hanging((middle + point(-joined.x, joined.y) / 2.0).map(length => length.round_to(3)), @window)
 }
 
-// Whether a trim line passes nearer to a gear's center than its axle's radius, as they're printed.
+// Where a page is trimmed, along the middle of its overlap with a neighbor.
+type Seam = down(x: F64) | across(y: F64)
+
+// A page's place in the grid. Its `window` and its `seams` are measured as the template is.
+data Cell { row: Int, column: Int, window: Bounds, seams: List<Seam> }
+
+// Where the pages and their seams are, row by row. The trim lines and the warning both go by this.
+fn Tiling.cells(self) -> List<Cell> {
+  first = @first_window()
+  var cells = List<Cell>()
+  for row in 0..@grid.down {
+    for column in 0..@grid.across {
+      step = point(F64(column), -F64(row)).times(@window - point(overlap, overlap))
+      window = Bounds { low: first.low + step, high: first.high + step }
+      inner = window.grown(-overlap / 2.0)
+      var seams = List<Seam>()
+      if column > 0 { seams.push(:down(inner.low.x)) }
+      if column + 1 < @grid.across { seams.push(:down(inner.high.x)) }
+      if row > 0 { seams.push(:across(inner.high.y)) }
+      if row + 1 < @grid.down { seams.push(:across(inner.low.y)) }
+      cells.push(Cell { row, column, window, seams })
+    }
+  }
+
+  cells
+}
+
+// How near a seam comes to a wheel's center, as they're printed.
+fn Seam.distance_from_center(self) -> F64 {
+  match self {
+    :down(offset) | :across(offset) => offset.abs().round_to(3)
+  }
+}
+
 pub fn Tiling.has_seam_in_axle_hole(self) -> Bool {
   if @part.form.kind is not :gear { return false }
-  first = @first_window().grown(-overlap / 2.0)
-  step = @window - point(overlap, overlap)
-  seams = List.filled_by(@grid.across - 1, column => first.high.x + F64(column) * step.x)
-    + List.filled_by(@grid.down - 1, row => first.low.y - F64(row) * step.y)
-  seams.any(seam => seam.abs().round_to(3) < @sizes.axle / 2.0)
+  @cells().any(cell => cell.seams.any(seam => seam.distance_from_center() < @sizes.axle / 2.0))
 }
 
 fn add_trim_line(edit figure: Figure, from: Point, to: Point) {
@@ -131,19 +157,14 @@ fn add_trim_line(edit figure: Figure, from: Point, to: Point) {
   }
 }
 
-// A line with crosses down the middle of each overlap with a neighbor.
-fn Tiling.seams(self, row: Int, column: Int, window: Bounds) -> Figure {
-  inner = window.grown(-overlap / 2.0)
+// A line with crosses for each seam, from one side of the window to the other.
+fn Cell.trim_lines(self) -> Figure {
+  Bounds { low, high } = @window
   var figure = Figure { role: "seams" }
-  for (has_neighbor, x) in [(column > 0, inner.low.x), (column + 1 < @grid.across, inner.high.x)] {
-    if has_neighbor {
-      add_trim_line(edit figure, point(x, window.high.y), point(x, window.low.y))
-    }
-  }
-
-  for (has_neighbor, y) in [(row > 0, inner.high.y), (row + 1 < @grid.down, inner.low.y)] {
-    if has_neighbor {
-      add_trim_line(edit figure, point(window.low.x, y), point(window.high.x, y))
+  for seam in @seams {
+    match seam {
+      :down(x) => add_trim_line(edit figure, point(x, high.y), point(x, low.y))
+      :across(y) => add_trim_line(edit figure, point(low.x, y), point(high.x, y))
     }
   }
 
@@ -163,26 +184,23 @@ table only_stroke(ink: Ink) -> Ink? {
   else              => ink
 }
 
+// One page of a split template. Its `window` and its figures are measured as the template is.
+pub data Tile { row: Int, column: Int, window: Bounds, figures: List<Figure> }
+
 // The pages of a template that takes more than one, row by row.
 pub fn Tiling.tiles(self) -> List<Tile> {
-  first = @first_window()
   var tiles = List<Tile>()
-  for row in 0..@grid.down {
-    for column in 0..@grid.across {
-      step = point(F64(column), -F64(row)).times(@window - point(overlap, overlap))
-      window = Bounds { low: first.low + step, high: first.high + step }
+  for cell in @cells() {
+    // The seams go over the wood's color, so they can be seen, and under the lines, to hide none.
+    shown = @lines.cropped(cell.window.grown(ink_spread))
+    var figures: List<Figure> = [
+      shown.repainted("tint", only_fill),
+      cell.trim_lines(),
+      shown.repainted(shown.role, only_stroke),
+    ]
 
-      // The seams go over the wood's color, so they can be seen, and under the lines, to hide none.
-      shown = @lines.cropped(window.grown(ink_spread))
-      var figures: List<Figure> = [
-        shown.repainted("tint", only_fill),
-        @seams(row, column, window),
-        shown.repainted(shown.role, only_stroke),
-      ]
-
-      if tiles.is_empty() { figures.push(@captions_within(window.grown(-overlap))) }
-      tiles.push(Tile { row, column, window, figures })
-    }
+    if tiles.is_empty() { figures.push(@captions_within(cell.window.grown(-overlap))) }
+    tiles.push(Tile { row: cell.row, column: cell.column, window: cell.window, figures })
   }
 
   tiles
