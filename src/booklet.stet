@@ -4,7 +4,7 @@ import ./drawing { Figure }
 import ./paper { Paper, margin }
 import ./plan { Page, Plan }
 import ./plane { point }
-import ./sheet
+import ./ruler
 
 pub data Booklet { html: Text, pages: Int }
 
@@ -46,7 +46,7 @@ fn page_html(page: Page, pair_name: Str, number: Int, count: Int, chosen: Paper)
     """
   picture = drawing.picture(point(chosen.width, chosen.height), [
     clipped,
-    sheet.ruler().svg(below + ruler_corner),
+    ruler.draw().svg(below + ruler_corner),
     footer(page, pair_name, "Page {number} of {count}").svg_at(below),
   ])
   "<div class=\"page\">\n{picture}</div>\n"

@@ -1,12 +1,12 @@
 // How a pair is divided among pages.
 import ./drawing { Figure }
 import ./meshed
-import ./packing
+import ./page_layout
 import ./pair { Pair }
 import ./paper { Paper, margin }
 import ./part { Part }
 import ./plane { Point, point }
-import ./sheet
+import ./section
 import ./tiling { Tiling }
 import ./undercut
 import ./words
@@ -58,10 +58,10 @@ pub fn Plan.remarks(self) -> List<Text> {
 // All but the split templates, in the order that the single sheet has them.
 fn Plan.whole_figures(self) -> List<Figure> {
   claim if @pair.request.sizes.blade > 0.6 {
-    result.first() is some(heading) and sheet.ends_with_blade_warning(heading)
+    result.first() is some(heading) and section.ends_with_blade_warning(heading)
   }
 
-  var figures: List<Figure> = [sheet.heading(@pair, @remarks(), @window.x)]
+  var figures: List<Figure> = [section.heading(@pair, @remarks(), @window.x)]
   if not @gear.is_split() { figures.push(@gear.whole()) }
   if undercut.draw(@pair.gear) is some(close_up) { figures.push(close_up) }
   if not @mate.is_split() { figures.push(@mate.whole()) }
@@ -74,7 +74,7 @@ fn Plan.whole_figures(self) -> List<Figure> {
 }
 
 fn shared_pages(take figures: List<Figure>, window: Point) -> List<Page> {
-  spots = packing.arrange(figures.map(figure => figure.bounds().size()), window)
+  spots = page_layout.arrange(figures.map(figure => figure.bounds().size()), window)
   var pages = List<Page>()
   for at, figure in take figures {
     spot = spots[at]
