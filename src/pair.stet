@@ -238,7 +238,10 @@ pub fn Pair.distance(self) -> F64 {
   }
 }
 
+// Twins are two gears that are just the same. Each has a template, but they share all else.
+pub fn Pair.has_twins(self) -> Bool { @gear == @mate }
+
 // Both parts, or just one if they're twins.
 pub fn Pair.distinct_parts(self) -> List<Part> {
-  if @gear == @mate { [@gear] } else { [@gear, @mate] }
+  if @has_twins() { [@gear] } else { [@gear, @mate] }
 }

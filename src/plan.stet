@@ -8,7 +8,6 @@ import ./part { Part }
 import ./plane { Point, point }
 import ./section
 import ./tiling { Tiling }
-import ./undercut
 import ./words
 
 const most_pages = 50
@@ -51,8 +50,12 @@ fn remarks_on(template: Tiling) -> List<Text> {
 // What the summary and the heading say about the pages. Twins share their lines.
 pub fn Plan.remarks(self) -> List<Text> {
   var lines = remarks_on(@gear)
-  if @pair.mate != @pair.gear { lines.append(remarks_on(@mate)) }
+  if not @pair.has_twins() { lines.append(remarks_on(@mate)) }
   if lines.is_empty() { ["Each template fits on one page."] } else { lines }
+}
+
+fn unless_split(template: Tiling) -> Figure? {
+  if template.is_split() { none } else { template.whole() }
 }
 
 // All but the split templates, in the order that the single sheet has them.
@@ -62,13 +65,7 @@ fn Plan.whole_figures(self) -> List<Figure> {
   }
 
   var figures: List<Figure> = [section.heading(@pair, @remarks(), @window.x)]
-  if not @gear.is_split() { figures.push(@gear.whole()) }
-  if undercut.draw(@pair.gear) is some(close_up) { figures.push(close_up) }
-  if not @mate.is_split() { figures.push(@mate.whole()) }
-  if @pair.mate != @pair.gear and undercut.draw(@pair.mate) is some(close_up) {
-    figures.push(close_up)
-  }
-
+  figures.append(section.with_close_ups(@pair, unless_split(@gear), unless_split(@mate)))
   figures.push(meshed.draw_within(@pair, @window))
   figures
 }

@@ -1,7 +1,6 @@
 // What the sheet and the pages both show for a pair: its heading, and then its templates.
 import ./drawing { Figure, Type }
 import ./pair { Pair }
-import ./template
 import ./undercut
 import ./words
 
@@ -23,18 +22,19 @@ pub fn heading(pair: Pair, paging: [Text] = [], width: F64 = F64.infinity()) -> 
   var figure = Figure { role: "heading" }
   figure.add_below(:heading, 0.0, "{words.part_title(pair.gear)} and {words.part_name(pair.mate)}")
   for line in sizes_lines(pair, width) { figure.add_below(:note, 0.0, line) }
-  for line in [words.drilling(pair), words.motion(pair)] + words.remarks(pair, paging) {
-    figure.add_below(:note, 0.0, line)
-  }
-
+  for line in words.details(pair, paging) { figure.add_below(:note, 0.0, line) }
   figure
 }
 
-// Each part's template, followed by its close-up if it has one. Twins share a close-up.
-pub fn templates(pair: Pair) -> List<Figure> {
-  var row: List<Figure> = [template.draw(pair.gear, pair.request.sizes)]
-  if undercut.draw(pair.gear) is some(close_up) { row.push(close_up) }
-  row.push(template.draw(pair.mate, pair.request.sizes))
-  if pair.mate != pair.gear and undercut.draw(pair.mate) is some(close_up) { row.push(close_up) }
-  row
+// The templates that are given, and each part's close-up after its template's place. Twins share a
+// close-up.
+pub fn with_close_ups(pair: Pair, take gear: Figure?, take mate: Figure?) -> List<Figure> {
+  mate_close_up = if pair.has_twins() { none } else { undercut.draw(pair.mate) }
+  in_order: List<Figure?> = [gear, undercut.draw(pair.gear), mate, mate_close_up]
+  var figures = List<Figure>()
+  for place in take in_order {
+    if take place is some(figure) { figures.push(figure) }
+  }
+
+  figures
 }

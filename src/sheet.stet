@@ -5,6 +5,7 @@ import ./pair { Pair }
 import ./ruler
 import ./section
 import ./sheet_layout
+import ./template
 
 pub fn svg(pairs: [Pair]) -> Text {
   // Nothing is laid out without a warning at the head of each pair whose blade is over 0.6 mm.
@@ -18,8 +19,10 @@ pub fn svg(pairs: [Pair]) -> Text {
 
   var rows: List<List<Figure>> = [[ruler.draw()]]
   for pair in pairs {
+    gear = template.draw(pair.gear, pair.request.sizes)
+    mate = template.draw(pair.mate, pair.request.sizes)
     rows.push([section.heading(pair)])
-    rows.push(section.templates(pair))
+    rows.push(section.with_close_ups(pair, gear, mate))
     rows.push([meshed.draw(pair)])
   }
 

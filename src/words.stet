@@ -59,7 +59,7 @@ pub fn drilling(pair: Pair) -> Text {
   }
 }
 
-pub fn motion(pair: Pair) -> Text {
+fn motion(pair: Pair) -> Text {
   teeth = F64(pair.request.teeth)
   gearing = match pair.request.mate {
     :gear | :ring => "The ratio is {(F64(pair.request.mate_teeth) / teeth).round_to(4)} to 1"
@@ -97,7 +97,7 @@ pub spec fn warns_of_blade(line: Str) -> Bool {
 
 // What was changed from the standard shape, and what to be careful of. Any lines about `paging` go
 // before the blade's warning.
-pub fn remarks(pair: Pair, paging: [Text] = []) -> List<Text> {
+fn remarks(pair: Pair, paging: [Text] = []) -> List<Text> {
   claim if pair.request.sizes.blade > 0.6 { result.last() is some(line) and warns_of_blade(line) }
 
   var lines = List<Text>()
@@ -137,9 +137,13 @@ pub fn seam_warning(gear: Part) -> Text {
   "Careful: a seam crosses the {part_name(gear)}'s axle hole, so tape it exactly before you punch."
 }
 
+// The lines that the summary and the heading both give, after the pair's name and sizes.
+pub fn details(pair: Pair, paging: [Text]) -> List<Text> {
+  [drilling(pair), motion(pair)] + remarks(pair, paging)
+}
+
 pub fn summary(pair: Pair, paging: [Text] = []) -> Text {
-  lines = [drilling(pair), motion(pair)] + remarks(pair, paging)
-  "{pair.request.name()} ({sizes(pair)})\n  {lines.join("\n  ")}"
+  "{pair.request.name()} ({sizes(pair)})\n  {details(pair, paging).join("\n  ")}"
 }
 
 fn reason_text(reason: Rejection) -> Text {
