@@ -3,12 +3,11 @@ import cli
 import io
 import system
 import ./advice
-import ./booklet
-import ./pair { Pair }
+import ./job { Job }
+import ./pair
 import ./paper { Paper }
 import ./plan { Plan }
 import ./request { Allowance, Module, Request, Sizes, Spokes, Thickness }
-import ./sheet
 import ./words
 
 const usual = Sizes {}
@@ -102,20 +101,6 @@ spec fn has_misleading_name(options: Options) -> Bool {
       or (options.paper is not none and file.text().lower_ascii().ends_with(".svg")))
 }
 
-data Output { drawing: Text, summary: List<Text> }
-
-fn on_one_sheet(pairs: [Pair]) -> Output {
-  Output { drawing: sheet.svg(pairs), summary: pairs.map(each_pair => words.summary(each_pair)) }
-}
-
-fn on_pages(plans: [Plan], chosen: Paper) -> Output {
-  bound = booklet.bind(plans, chosen)
-  var summary = plans.map(each_plan => words.summary(each_plan.pair, each_plan.remarks()))
-  noun = if bound.pages == 1 { "page" } else { "pages" }
-  summary.push("Print {bound.pages} {noun} on {chosen.title} paper, at 100%.")
-  Output { drawing: bound.html, summary }
-}
-
 fn main() -> u8 {
   // Nothing is drawn if any pair was rejected, and the exit code tells of each failure.
   claim before io.save_or_print(_, _) { pair.design never failed }
@@ -154,26 +139,24 @@ fn main() -> u8 {
   }
 
   // Every rejection is reported, so that they can all be mended at once.
-  var pairs = List<Pair>(), plans = List<Plan>()
+  var job = Job(options.paper), accepted = 0
   for at, wanted in requests {
     designed = pair.design(wanted) catch rejection {
       report_rejection(options.pairs[at], words.why_rejected(advice.verdict(wanted, rejection)))
       continue
     }
 
-    if options.paper is some(chosen) {
-      plans.push(Plan(designed, chosen)) catch over {
-        report_rejection(options.pairs[at], over.message())
-        continue
-      }
+    job.add(designed) catch over {
+      report_rejection(options.pairs[at], over.message())
+      continue
     }
 
-    pairs.push(designed)
+    accepted += 1
   }
 
-  if pairs.size < requests.size { return rejected }
+  if accepted < requests.size { return rejected }
 
-  output = if options.paper is some(chosen) { on_pages(plans, chosen) } else { on_one_sheet(pairs) }
+  output = job.output()
   io.save_or_print(options.out?.path(), add => add(output.drawing)) catch e {
     return complain(output_lost, "can't write the drawing: {e}")
   }
