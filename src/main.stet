@@ -7,7 +7,7 @@ import ./job { Job }
 import ./pair
 import ./paper { Paper }
 import ./plan { Plan }
-import ./request { Allowance, Module, Request, Sizes, Spokes, Thickness }
+import ./request { Allowance, Distance, Module, Request, Sizes, Spokes, Thickness }
 import ./words
 
 const usual = Sizes {}
@@ -39,7 +39,7 @@ data Options {
   rim: Thickness = usual.rim,                  // the wood to leave behind the teeth
   spokes: Spokes = usual.spokes,               // how many spokes, or 0 for solid gears
   spoke_width: Thickness = usual.spoke_width,  // the width of each spoke
-  distance: Thickness?,                        // how far apart the axles are, for two gears only
+  distance: Distance?,                         // how far apart the axles are, for two gears only
 }
 
 Options is cli.Cli {

@@ -2,7 +2,7 @@
 import ./form { Form, involute, pressure_angle }
 import ./part { Part }
 import ./rejection { Rejection }
-import ./request { Request, Thickness }
+import ./request { Distance, Request }
 import ./rounding
 import ./setting { Setting, is_spread_to, is_usual_shift }
 import ./words
@@ -19,7 +19,7 @@ pub type Pair {
   pub readonly fitted_gear: Part?,
 
   // A chosen distance that has to be printed in full, as its rounded figure would be rejected.
-  pub readonly exact_distance: F64? = none,
+  pub readonly exact_distance: Distance? = none,
 }
   // With these very teeth, set this far apart, the next takes over before the last one lets go.
   claim contact_ratio(@gear, @mate, @spread) >= 1.0
@@ -202,7 +202,7 @@ fn assemble(request: Request) -> Pair {
 // Whether two gears would be accepted at another distance. This doesn't call `design`, whose
 // failures main takes to be rejections of the user's own pairs.
 pub fn is_accepted_at(request: Request, distance: F64) -> Bool {
-  chosen = Thickness.of(distance) else return false
+  chosen = Distance.of(distance) else return false
   _ = assemble(request.with_distance(chosen)) catch _ { return false }
   true
 }

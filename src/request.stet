@@ -2,10 +2,23 @@
 import ./form { Kind, Teeth }
 
 // These ranges are far wider than any saw needs. They keep every curve's points countable.
-pub type Module = F64 where 0.1 <= it <= 100.0, "has to be from 0.1 to 100"
-pub type Allowance = F64 where 0.0 <= it <= 1000.0, "has to be from 0 to 1,000"
-pub type Thickness = F64 where 0.1 <= it <= 1000.0, "has to be from 0.1 to 1,000"
-pub type Spokes = Int where 0 <= it <= 100 and it != 1, "has to be 0, or from 2 to 100"
+table Range | least: F64 | most: F64 {
+  module    | 0.1        | 100.0
+  allowance | 0.0        | 1000.0
+  thickness | 0.1        | 1000.0
+  distance  | 0.1        | 1000.0
+}
+
+const most_spokes = 100
+
+fn Range.has(self, length: F64) -> Bool { @least <= length <= @most }
+
+// An option that's out of range gets its type's message, which Stet needs to have written out.
+pub type Module = F64 where Range.module.has(it), "has to be from 0.1 to 100"
+pub type Allowance = F64 where Range.allowance.has(it), "has to be from 0 to 1,000"
+pub type Thickness = F64 where Range.thickness.has(it), "has to be from 0.1 to 1,000"
+pub type Distance = F64 where Range.distance.has(it), "has to be from 0.1 to 1,000"
+pub type Spokes = Int where 0 <= it <= most_spokes and it != 1, "has to be 0, or from 2 to 100"
 
 pub data Sizes {
   module: Module = 4.0,
@@ -16,7 +29,7 @@ pub data Sizes {
   rim: Thickness = 8.0,
   spokes: Spokes = 5,
   spoke_width: Thickness = 8.0,
-  distance: Thickness? = none,  // Between the axles, if it isn't to be the usual one.
+  distance: Distance? = none,  // Between the axles, if it isn't to be the usual one.
 }
 
 // The first of a pair is always a plain gear.
@@ -46,37 +59,29 @@ fn parse_teeth(digits: Str) -> Teeth {
   Teeth.of(count) else fail Mistake.bad_teeth
 }
 
-fn parse_module(name: Str, value: Str) -> Module {
-  if value.to_float() is some(number) and Module.of(number) is some(size) { return size }
-  fail Mistake.bad_size(name, "a number from 0.1 to 100")
-}
+fn parse_length(name: Str, value: Str, range: Range) -> F64 {
+  claim if succeeds { range.has(result) }
 
-fn parse_allowance(name: Str, value: Str) -> Allowance {
-  if value.to_float() is some(number) and Allowance.of(number) is some(size) { return size }
-  fail Mistake.bad_size(name, "a number from 0 to 1,000")
-}
-
-fn parse_thickness(name: Str, value: Str) -> Thickness {
-  if value.to_float() is some(number) and Thickness.of(number) is some(size) { return size }
-  fail Mistake.bad_size(name, "a number from 0.1 to 1,000")
+  if value.to_float() is some(length) and range.has(length) { return length }
+  fail Mistake.bad_size(name, "a number from {range.least} to {"{range.most}".with_commas()}")
 }
 
 fn parse_spokes(name: Str, value: Str) -> Spokes {
   if value.to_int() is some(number) and Spokes.of(number) is some(count) { return count }
-  fail Mistake.bad_size(name, "0, or a count from 2 to 100")
+  fail Mistake.bad_size(name, "0, or a count from 2 to {most_spokes}")
 }
 
 fn Sizes.set(edit self, name: Str, value: Str) {
   match name {
-    "module" => @module = parse_module(name, value)
-    "play" => @play = parse_allowance(name, value)
-    "blade" => @blade = parse_allowance(name, value)
-    "axle" => @axle = parse_thickness(name, value)
-    "hub" => @hub = parse_thickness(name, value)
-    "rim" => @rim = parse_thickness(name, value)
+    "module" => @module = parse_length(name, value, :module)
+    "play" => @play = parse_length(name, value, :allowance)
+    "blade" => @blade = parse_length(name, value, :allowance)
+    "axle" => @axle = parse_length(name, value, :thickness)
+    "hub" => @hub = parse_length(name, value, :thickness)
+    "rim" => @rim = parse_length(name, value, :thickness)
     "spokes" => @spokes = parse_spokes(name, value)
-    "spoke-width" => @spoke_width = parse_thickness(name, value)
-    "distance" => @distance = parse_thickness(name, value)
+    "spoke-width" => @spoke_width = parse_length(name, value, :thickness)
+    "distance" => @distance = parse_length(name, value, :distance)
     else => fail Mistake.unknown_size(name)
   }
 }
@@ -101,7 +106,7 @@ pub fn parse(text: Str, defaults: Sizes) -> Request {
   Request { teeth, mate, mate_teeth, sizes }
 }
 
-pub fn Request.with_distance(self, distance: Thickness?) -> Request {
+pub fn Request.with_distance(self, distance: Distance?) -> Request {
   Request { ..self, sizes: Sizes { ..@sizes, distance } }
 }
 

@@ -13,6 +13,19 @@ test "a pair's own sizes replace the shared ones" {
   expect parse("12:36,distance=96", Sizes { distance: 100.0 }).sizes == Sizes { distance: 96.0 }
 }
 
+test "both ends of each range are accepted, and nothing beyond them" {
+  (name, least, most) = each(
+    ("module", 0.1, 100.0),
+    (each("play", "blade"), 0.0, 1000.0),
+    (each("axle", "hub", "rim", "spoke-width", "distance"), 0.1, 1000.0),
+  )
+  expect parse("12:36,{name}={each(least, most)}", Sizes {}) succeeds
+  expect parse("12:36,{name}={each(least - 1e-9, most + 1e-9)}", Sizes {}) fails :bad_size(_, _)
+}
+
+expect parse("12:36,spokes={each(0, 2, 100)}", Sizes {}) succeeds
+expect parse("12:36,spokes={each(-1, 1, 101)}", Sizes {}) fails :bad_size(_, _)
+
 test "a distance is only for two gears" {
   counts = each("10:ring40", "14:rack12")
   expect parse("{counts},distance=60", Sizes {}) fails :distance_for(_)

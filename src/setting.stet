@@ -3,7 +3,7 @@
 import math { pi }
 import ./form { involute, pressure_angle }
 import ./rejection { Rejection }
-import ./request { Request, Thickness }
+import ./request { Distance, Request }
 import ./rounding
 
 // Two distances that differ by no more than this are the same but for errors of arithmetic.
@@ -76,7 +76,7 @@ fn usual_setting(request: Request) -> Setting {
 }
 
 // Works `spacing` backward, from a distance to the shift that gives it.
-fn fitted_setting(request: Request, usual: Setting, distance: Thickness) -> Setting {
+fn fitted_setting(request: Request, usual: Setting, distance: Distance) -> Setting {
   claim is_spread_to(request, result.apart.spread, distance)
 
   standard = standard_distance(request)
