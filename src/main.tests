@@ -1,8 +1,8 @@
 // These tests run the real main on a simulated machine.
 import server/scenarios { CommandResult, read_file, run_command }
+import ./html_reader
 import ./plane
-import ./printer
-import ./printout { Drawn }
+import ./svg_reader { Drawn }
 
 fn with_tool(scene: fn()) { scenarios.run(main, autostart: false, scene) }
 
@@ -53,8 +53,8 @@ test "a shift that rounds to nothing is given as less than 0.01 mm" with scenari
     expect result.stderr.contains(remark)
 
     page = read_file("plan.svg") else panic("expected a drawing")
-    expect printout.with_role(page, "heading")[0].texts.has(remark)
-    expect printout.with_role(page, "undercut")[0].texts.has("Shifted out {shift}")
+    expect svg_reader.with_role(page, "heading")[0].texts.has(remark)
+    expect svg_reader.with_role(page, "undercut")[0].texts.has("Shifted out {shift}")
   })
 }
 
@@ -66,7 +66,7 @@ test "a ring whose center is measured from has marks to find it by" with scenari
     expect result.stderr.contains("{distance} mm from the ring's center.")
 
     page = read_file("plan.svg") else panic("expected a drawing")
-    expect printout.with_role(page, "template ring")[0].strokes("mark").size == 4
+    expect svg_reader.with_role(page, "template ring")[0].strokes("mark").size == 4
   })
 }
 
@@ -85,7 +85,7 @@ test "a blade over 0.6 mm is drawn, and its summary and heading end with a warni
     expect result.stderr.ends_with("\n  {wide_cut(written)}\n")
 
     page = read_file("plan.svg") else panic("expected a drawing")
-    expect printout.with_role(page, "heading")[0].texts.last() == wide_cut(written)
+    expect svg_reader.with_role(page, "heading")[0].texts.last() == wide_cut(written)
   })
 }
 
@@ -97,7 +97,7 @@ test "a pair with a blade of 0.6 mm or less isn't warned, whatever the others ha
 
     page = read_file("plan.svg") else panic("expected a drawing")
     expect page.count("wide cut") == 1
-    expect printout.with_role(page, "heading")[1].texts.last() == wide_cut("0.61")
+    expect svg_reader.with_role(page, "heading")[1].texts.last() == wide_cut("0.61")
   })
 }
 
@@ -156,14 +156,14 @@ test "the drawing is printed, or saved by --out" with scenarios {
 
 // A drawing's figures after its ruler, wherever on the page they are.
 fn sections(page: Str) -> List<Drawn> {
-  printout.figures(page)[1..].map(figure => Drawn { ..figure, origin: plane.point(0.0, 0.0) })
+  svg_reader.figures(page)[1..].map(figure => Drawn { ..figure, origin: plane.point(0.0, 0.0) })
 }
 
 test "each pair is drawn just as it would be alone, with its own sizes" with scenarios {
   with_tool(() => {
     pairs = ["9:14,blade=1", "12:ring30,module=3,play=0.1", "20:rack5,rim=5", "9:14"]
     together = run_command("{pairs.join(" ")} --axle 5").stdout
-    expect sections(together) == pairs.flat_map(text => sections(printout.drawn("{text},axle=5")))
+    expect sections(together) == pairs.flat_map(text => sections(svg_reader.drawn("{text},axle=5")))
   })
 }
 
@@ -171,7 +171,7 @@ test "the drawing says all that the summary does" with scenarios {
   with_tool(() => {
     result = run_command(each("7:8,play=0.2", "12:ring48", "14:rack9"))
     said = result.stderr.lines()[1..].map(line => "{line.trim()}")
-    expect said.size > 2 and printout.with_role(result.stdout, "heading")[0].texts[2..] == said
+    expect said.size > 2 and svg_reader.with_role(result.stdout, "heading")[0].texts[2..] == said
   })
 }
 
@@ -245,7 +245,7 @@ test "the summary and the headings say what's split, and how many pages to print
     result = run_command("{pairs} --paper {name} -o plan.html")
     expect result.exit_code == 0 and result.stdout == ""
 
-    leaves = printer.leaves(read_file("plan.html") else panic("expected pages"))
+    leaves = html_reader.leaves(read_file("plan.html") else panic("expected pages"))
     expect result.stderr.contains("\n  {remark}\n")
     expect result.stderr.ends_with(".\nPrint {leaves.size} pages on {title} paper, at 100%.\n")
 
@@ -259,7 +259,7 @@ test "pages are printed if they aren't saved, and the blade's warning is still l
     with scenarios {
   with_tool(() => {
     result = run_command("9:9,blade=0.7 --paper a3")
-    [leaf] = printer.leaves(result.stdout) else panic("expected one page")
+    [leaf] = html_reader.leaves(result.stdout) else panic("expected one page")
     expect leaf.with_role("heading")[0].texts.last() == wide_cut("0.7")
     expect result.exit_code == 0
       and result.stderr.ends_with(
@@ -335,10 +335,10 @@ test "the summary, the heading and the meshed view give a chosen distance" with 
     expect result.stderr.count(drilling) == pairs.count(":") and result.stderr.contains(remark)
 
     page = read_file("plan.svg") else panic("expected a drawing")
-    headings = printout.with_role(page, "heading")
+    headings = svg_reader.with_role(page, "heading")
     expect headings.all(heading => heading.texts.has(drilling))
     expect headings[headings.size - 1].texts.has(remark)
-    for view in printout.with_role(page, "meshed") {
+    for view in svg_reader.with_role(page, "meshed") {
       [one, other] = view.circles.filter(each => each.role == "drill") else panic("expected axles")
       expect (one.center() - other.center()).length() == distance
       expect view.texts[0] == "{distance.to_fixed(2)} mm" and view.texts.has(drilling)
@@ -351,7 +351,7 @@ test "a distance works the same on pages" with scenarios {
     result = run_command("8:60,distance=136 --paper a4 -o plan.html")
     expect result.exit_code == 0 and result.stdout == ""
 
-    leaves = printer.leaves(read_file("plan.html") else panic("expected pages"))
+    leaves = html_reader.leaves(read_file("plan.html") else panic("expected pages"))
     said = leaves[0].with_role("heading")[0].texts
     for line in [
       "Drill the axles 136.00 mm apart.",
@@ -416,7 +416,7 @@ test "gears with equal counts that aren't twins are called first and second" wit
       "  The second 60-tooth gear takes 2 pages, 2 across by 1 down.",
     ]
 
-    leaves = printer.leaves(read_file("plan.html") else panic("expected pages"))
+    leaves = html_reader.leaves(read_file("plan.html") else panic("expected pages"))
     expect leaves[0].with_role("heading")[0].texts[0]
       == "First 60-tooth gear and second 60-tooth gear"
     expect leaves.flat_map(leaf => leaf.with_role("captions")).map(each => each.texts[..2]) == [
@@ -469,9 +469,9 @@ test "a distance to drill at isn't rounded to one that would be rejected" with s
     result = run_command("8:10,distance={distance}")
     drilling = "Drill the axles {said} mm apart."
     expect result.exit_code == 0 and result.stderr.contains(drilling)
-    expect printout.with_role(result.stdout, "heading")[0].texts.has(drilling)
+    expect svg_reader.with_role(result.stdout, "heading")[0].texts.has(drilling)
 
-    view = printout.with_role(result.stdout, "meshed")[0]
+    view = svg_reader.with_role(result.stdout, "meshed")[0]
     expect view.texts[0] == "{said} mm" and view.texts.has(drilling)
   })
 }
@@ -532,7 +532,7 @@ test "a seam through an axle hole is told of, right after that gear's pages" wit
     expect result.exit_code == 0 and result.stdout == ""
     expect result.stderr.count("a seam") == names.size
 
-    leaves = printer.leaves(read_file("plan.html") else panic("expected pages"))
+    leaves = html_reader.leaves(read_file("plan.html") else panic("expected pages"))
     heading = leaves[0].with_role("heading")[0].texts
     for name in names {
       lines: List<Text> = [

@@ -2,7 +2,7 @@
 import ./form { Kind }
 import ./measure
 import ./paper { Paper }
-import ./printout { Drawn, drawn, numbers_in }
+import ./svg_reader { Drawn, drawn, numbers_in }
 import ./workshop { Piece, slop }
 
 const blade = 1.0
@@ -12,7 +12,7 @@ data Scene { view: Drawn, gear: Piece, mate: Piece, axle: Point, datum: Point }
 
 fn scene(kind: Kind) -> Scene {
   page = drawn("16:{kind.name}37,module=5,blade={blade},axle=7,rim=6")
-  view = printout.with_role(page, "meshed")[0]
+  view = svg_reader.with_role(page, "meshed")[0]
   (gear, mate) = workshop.pieces(page, blade)
   hole = view.circles.last_where(circle => circle.role == "drill") else panic("expected an axle")
   datum = match kind {
@@ -88,22 +88,22 @@ test "the rolling circles touch, and are in the ratio of the teeth" {
 }
 
 test "a view is left at full size right up to the size of the window" {
-  pair = printout.designed("16:{each(Kind.all).name}37")
+  pair = svg_reader.designed("16:{each(Kind.all).name}37")
   full = draw(pair)
   size = full.bounds().size()
   expect draw_within(pair, size) == full
-  expect printout.printed(full).texts[2] == "In mesh, at full size"
+  expect svg_reader.printed(full).texts[2] == "In mesh, at full size"
 
   smaller = size - each(point(0.01, 0.0), point(0.0, 0.01))
-  expect printout.printed(draw_within(pair, smaller)).texts[2] == "In mesh, not to scale"
+  expect svg_reader.printed(draw_within(pair, smaller)).texts[2] == "In mesh, not to scale"
 }
 
 test "a shrunk view fills the window, and keeps its shape and its true dimensions" {
   text = each("8:90", "12:ring90", "14:rack40", "14:rack3,rim=1000", "7:9,module=100")
-  pair = printout.designed(text)
+  pair = svg_reader.designed(text)
   window = each(Paper.a4, Paper.tabloid).window()
-  full = printout.printed(draw(pair))
-  shrunk = printout.printed(draw_within(pair, window))
+  full = svg_reader.printed(draw(pair))
+  shrunk = svg_reader.printed(draw_within(pair, window))
   (low, high) = shrunk.extent()
   expect low.x >= -0.001 and high.x <= window.x and low.y >= -window.y and high.y <= 0.001
   expect high.x > 0.9 * window.x or low.y < -0.9 * window.y

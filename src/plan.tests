@@ -1,6 +1,6 @@
-import ./printout
+import ./svg_reader
 
-fn planned(text: Str, chosen: Paper) -> Plan { Plan(printout.designed(text), chosen) }
+fn planned(text: Str, chosen: Paper) -> Plan { Plan(svg_reader.designed(text), chosen) }
 
 // A page's place if it has one, and otherwise what's on it.
 fn contents(page: Page) -> Text {
@@ -54,7 +54,7 @@ test "a heading fits the window, however many digits its sizes have" {
   text = "20:40,module=3.0000000000000004,play={tiny},blade={tiny}"
   heading = planned(text, :a4).pages()[0].figures[0].figure
   expect heading.bounds().size().x <= 190.0
-  expect printout.printed(heading).texts[1..3] == [
+  expect svg_reader.printed(heading).texts[1..3] == [
     "Sizes: module 3.0000000000000004 mm, play {tiny} mm, blade {tiny} mm.",
     "Saw down the middle of the line.",
   ]

@@ -6,9 +6,9 @@ import ./form { Kind, Teeth }
 import ./measure
 import ./pair { Pair }
 import ./plane { Loop, Point, point }
-import ./printout
 import ./request { Request, Sizes }
 import ./sheet
+import ./svg_reader
 import ./workshop
 
 // Each outline is made of straight pieces, which may stray this far between them.
@@ -21,8 +21,8 @@ data Assembly { request: Request, gear: Loop, mate: Loop, distance: F64 }
 
 // What the drawing says on the line of its heading that starts with these words.
 fn numbers_said(page: Str, start: Str) -> List<F64> {
-  lines = printout.with_role(page, "heading")[0].texts
-  printout.numbers_in(lines.first_where(line => line.starts_with(start)) else panic("no {start}"))
+  lines = svg_reader.with_role(page, "heading")[0].texts
+  svg_reader.numbers_in(lines.first_where(line => line.starts_with(start)) else panic("no {start}"))
 }
 
 fn sawn(request: Request) -> Assembly {
@@ -302,7 +302,7 @@ test "any templates that are drawn for a distance are uncrossed, and turn at it"
 
   page = sheet.svg([pair.design(wanted)])
   expect numbers_said(page, "Drill")[0] == wanted.sizes.distance
-  for template in printout.with_role(page, "template") {
+  for template in svg_reader.with_role(page, "template") {
     expect not measure.any_cross(measure.edges(template.outlines[0].points))
   }
 

@@ -3,11 +3,11 @@ import ./form { Kind, Teeth }
 import ./measure
 import ./pair
 import ./plane { point }
-import ./printout { Drawn, drawn }
 import ./request { Request, Sizes }
+import ./svg_reader { Drawn, drawn }
 
 test "the ruler is as long as its caption says, with a tick every 10 mm" {
-  [ruler] = printout.with_role(drawn("12:36"), "ruler") else panic("expected one ruler")
+  [ruler] = svg_reader.with_role(drawn("12:36"), "ruler") else panic("expected one ruler")
   expect ruler.texts == ["Print at 100%, and check that this ruler is 100 mm long."]
   [start, end] = ruler.lines[0].points else panic("expected a straight line")
   expect end - start == point(100.0, 0.0)
@@ -24,8 +24,8 @@ test "figures are on the page in reading order, and none covers another" {
   texts = each("12:36", "40:9 10:ring40 14:rack12", "7:rack60,module=1,axle=2 9:12,module=20")
   page = svg(texts.words().map(text => pair.design(request.parse(text, Sizes {}))))
   [_, _, width, height] =
-    printout.numbers_in(printout.attribute(page, "viewBox")) else panic("expected a box")
-  extents = printout.figures(page).map(figure => figure.extent())
+    svg_reader.numbers_in(svg_reader.attribute(page, "viewBox")) else panic("expected a box")
+  extents = svg_reader.figures(page).map(figure => figure.extent())
 
   // A printer can't reach the edge of the paper, and templates are cut apart with scissors.
   room = 5.0
@@ -39,7 +39,7 @@ test "figures are on the page in reading order, and none covers another" {
 
 test "nothing on a template or a meshed view is painted over" {
   page = drawn("16:{each(Kind.all).name}37")
-  for figure in printout.with_role(page, "template") + printout.with_role(page, "meshed") {
+  for figure in svg_reader.with_role(page, "template") + svg_reader.with_role(page, "meshed") {
     for at, paint in figure.paints {
       middle = paint.points[0].mix(paint.points[1], 0.5)
       for later in figure.paints[at + 1..] {
@@ -50,7 +50,7 @@ test "nothing on a template or a meshed view is painted over" {
 }
 
 test "a template's lines are fine, and solid black unless they're a ring's marks" {
-  for template in printout.with_role(drawn("16:{each(Kind.all).name}37"), "template") {
+  for template in svg_reader.with_role(drawn("16:{each(Kind.all).name}37"), "template") {
     for paint in template.paints {
       match paint.role {
         "tint" => expect paint.stroke == "none"
@@ -66,13 +66,13 @@ test "a template's lines are fine, and solid black unless they're a ring's marks
 }
 
 test "a ring's saw lines are painted over its marks, and never under them" {
-  ring = printout.with_role(drawn("10:ring40,blade={each(0.0, 0.1, 0.3)}"), "template ring")[0]
+  ring = svg_reader.with_role(drawn("10:ring40,blade={each(0.0, 0.1, 0.3)}"), "template ring")[0]
   expect ring.paints.map(paint => paint.role).join(" ")
     == "tint mark mark mark mark saw saw drill drill"
 }
 
 test "only a ring's template has marks, and says how to use them" {
-  for figure in printout.figures(drawn("16:{each(Kind.all).name}37")) {
+  for figure in svg_reader.figures(drawn("16:{each(Kind.all).name}37")) {
     is_ring = figure.role == "template ring"
     expect figure.strokes("mark").size == if is_ring { 4 } else { 0 }
     expect figure.texts.any(text => text.contains("marks")) == is_ring
@@ -103,7 +103,7 @@ test "every template is one closed path with the teeth that were asked for" (
   mate_teeth = if mate is :ring { teeth + more } else { more }
   sizes = Sizes { play: F64(play) / 20.0, blade: F64(blade) / 10.0 }
   accepted = pair.design(Request { teeth, mate, mate_teeth, sizes }) catch _ { return }
-  [first, second] = printout.with_role(svg([accepted]), "template") else panic("expected two")
+  [first, second] = svg_reader.with_role(svg([accepted]), "template") else panic("expected two")
   expect first.role == "template gear" and second.role == "template {mate.name}"
   expect_teeth(first, teeth, sizes.module)
   expect_teeth(second, mate_teeth, sizes.module)
@@ -137,7 +137,7 @@ test "templates are closed and uncrossed at any scale, with any blade" (
   }
 
   accepted = pair.design(Request { teeth, mate, mate_teeth, sizes }) catch _ { return }
-  [first, second] = printout.with_role(svg([accepted]), "template") else panic("expected two")
+  [first, second] = svg_reader.with_role(svg([accepted]), "template") else panic("expected two")
   expect_teeth(first, teeth, module)
   expect_teeth(second, mate_teeth, module)
 }
@@ -147,7 +147,7 @@ test "the widest blade that's accepted still has a line to follow" {
   _ = pair.design(wanted) catch :blade_too_wide(widest) {
     wanted.sizes.blade = widest - 0.001
     [first, second] =
-      printout.with_role(svg([pair.design(wanted)]), "template") else panic("expected two")
+      svg_reader.with_role(svg([pair.design(wanted)]), "template") else panic("expected two")
     for template in [first, second] {
       expect not measure.any_cross(measure.edges(template.outlines[0].points))
     }
@@ -160,19 +160,19 @@ test "the widest blade that's accepted still has a line to follow" {
 
 test "templates are full size, plus half the blade" {
   page = drawn("20:40,module=5,blade=1,axle=8")
-  width = printout.attribute(page, "width").strip_suffix("mm") else panic("expected mm")
-  height = printout.attribute(page, "height").strip_suffix("mm") else panic("expected mm")
-  expect printout.attribute(page, "viewBox") == "0 0 {width} {height}"
+  width = svg_reader.attribute(page, "width").strip_suffix("mm") else panic("expected mm")
+  height = svg_reader.attribute(page, "height").strip_suffix("mm") else panic("expected mm")
+  expect svg_reader.attribute(page, "viewBox") == "0 0 {width} {height}"
   expect not page.contains("scale(")
 
-  gear = printout.with_role(page, "template")[0]
+  gear = svg_reader.with_role(page, "template")[0]
   expect gear.outlines[0].points.map(at => at.length()).max() is some(tip)
     and tip.is_near(55.5, 0.001)
   expect gear.circles.any(circle => circle.role == "drill" and circle.radius == 4.0)
 }
 
 test "a ring keeps its rim once it's sawn" {
-  ring = printout.with_role(drawn("12:ring48,blade=1,rim=11"), "template ring")[0]
+  ring = svg_reader.with_role(drawn("12:ring48,blade=1,rim=11"), "template ring")[0]
   roots = ring.outlines[0].points.map(at => at.length()).max() else panic("expected points")
   outside = ring.circles.first_where(circle => circle.role == "saw") else panic("expected a circle")
   expect (outside.radius - roots - 1.0).is_near(11.0, 0.002)
@@ -197,7 +197,7 @@ fn wood_left(gear: Drawn, blade: F64) -> Wood {
 
 test "cutouts leave just the chosen thickness at the hub, the rim and the spokes" {
   page = drawn("10:50,blade=2,axle=10,hub=15,rim=9,spoke-width=7,spokes={each(2, 3, 6)}")
-  wood = wood_left(printout.with_role(page, "template")[1], 2.0)
+  wood = wood_left(svg_reader.with_role(page, "template")[1], 2.0)
   expect 15.0 <= wood.hub <= 15.02
   expect 9.0 <= wood.rim <= 9.02
   expect wood.spoke.is_near(7.0, 0.002)
@@ -217,7 +217,7 @@ test "cutouts never leave less than the chosen thickness" (
     "20:{teeth + 5},module=7,blade={F64(blade) / 10.0},spokes={spokes},"
       + "axle={axle},hub={hub},rim={rim},spoke-width={spoke}"
   )
-  for gear in printout.with_role(page, "template") {
+  for gear in svg_reader.with_role(page, "template") {
     if gear.outlines.size == 1 {
       expect page.contains("{gear.texts[0]} is solid")
       continue
@@ -232,12 +232,13 @@ test "cutouts never leave less than the chosen thickness" (
 
 test "a gear is solid if it has no room for cutouts, or none are wanted" {
   page = drawn(each("12:14", "12:60,spokes=0", "12:60,hub=1000", "12:60,spokes=100"))
-  expect printout.with_role(page, "template").all(gear => gear.outlines.size == 1)
+  expect svg_reader.with_role(page, "template").all(gear => gear.outlines.size == 1)
 }
 
 test "the meshed view shows teeth in gaps, at the distance that it gives" {
   kind = each(Kind.all)
-  view = printout.with_role(drawn("{each(9, 20)}:{kind.name}{each(36, 37)},spokes=0"), "meshed")[0]
+  view =
+    svg_reader.with_role(drawn("{each(9, 20)}:{kind.name}{each(36, 37)},spokes=0"), "meshed")[0]
   [mate, gear] = view.outlines.map(each => each.points) else panic("expected two outlines")
   expect not measure.any_cross(measure.edges(mate) + measure.edges(gear))
 
@@ -256,13 +257,13 @@ test "the meshed view shows teeth in gaps, at the distance that it gives" {
 }
 
 test "the meshed view gives the room that a pair needs" {
-  expect printout.with_role(drawn("21:41"), "meshed")[0].texts[1] == "256.00 mm"
-  expect printout.with_role(drawn("21:rack10"), "meshed")[0].texts[1] == "125.66 mm"
+  expect svg_reader.with_role(drawn("21:41"), "meshed")[0].texts[1] == "256.00 mm"
+  expect svg_reader.with_role(drawn("21:rack10"), "meshed")[0].texts[1] == "125.66 mm"
 }
 
 test "each small gear has a close-up, with both flanks of the unshifted tooth in red" {
   (text, small_gears) = each(("18:40", 0), ("17:rack9", 1), ("40:9", 1), ("9:9", 1), ("9:12", 2))
-  close_ups = printout.with_role(drawn(text), "undercut")
+  close_ups = svg_reader.with_role(drawn(text), "undercut")
   expect close_ups.size == small_gears
   for close_up in close_ups {
     expect close_up.outlines.map(each => each.role).join(" ")
@@ -274,7 +275,7 @@ fn expect_drawn_or_rejected(wanted: Request) {
   accepted = pair.design(wanted) catch _ { return }
   page = svg([accepted])
   expect not page.lower_ascii().contains("nan") and not page.contains("inf")
-  expect printout.with_role(page, "template").size == 2
+  expect svg_reader.with_role(page, "template").size == 2
 }
 
 test "any sizes in range are drawn or rejected" (

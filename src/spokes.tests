@@ -1,6 +1,6 @@
 import ./form { Form, Teeth }
 import ./measure
-import ./printout { drawn }
+import ./svg_reader { drawn }
 import ./workshop
 
 fn gear_with(teeth: Teeth, module: F64) -> Part {

@@ -3,8 +3,8 @@ import math { pi }
 import ./measure
 import ./pair
 import ./plane { Point }
-import ./printout { drawn, numbers_in }
 import ./request
+import ./svg_reader { drawn, numbers_in }
 import ./workshop { slop }
 
 // Labels are rounded to a hundredth of a millimeter.
@@ -28,7 +28,7 @@ test "sawing down the middle of the line leaves the finished shape, all the way 
 test "a gear's label gives its teeth, its size across the tips and its axle hole" {
   page = drawn("{each(8, 21)}:30,blade=1,axle=7.5")
   (first, second) = workshop.pieces(page, 1.0)
-  for at, template in printout.with_role(page, "template") {
+  for at, template in svg_reader.with_role(page, "template") {
     gear = if at == 0 { first } else { second }
     teeth = measure.rises(gear.edge, each => each.length() > gear.tips() - 1.0)
     expect template.texts[0] == "{teeth}-tooth gear"
@@ -46,7 +46,7 @@ test "a sawn ring has its rim, and is as large as its label says" {
   (_, ring) = workshop.pieces(page, blade)
   expect (ring.outside - ring.roots()).is_near(11.0, slop)
 
-  texts = printout.with_role(page, "template ring")[0].texts
+  texts = svg_reader.with_role(page, "template ring")[0].texts
   expect texts[0] == "48-tooth ring gear" and texts[1].ends_with(" mm across")
   expect numbers_in(texts[1])[0].is_near(2.0 * ring.outside, label_slop)
 }
@@ -99,7 +99,7 @@ test "a sawn rack has its rim, and is as large as its label says" {
   (_, rack) = workshop.pieces(page, blade)
   expect rack.roots().is_near(rim, slop)
 
-  texts = printout.with_role(page, "template rack")[0].texts
+  texts = svg_reader.with_role(page, "template rack")[0].texts
   expect texts[0] == "7-tooth rack"
   [length, height] = numbers_in(texts[1]) else panic("expected two numbers")
   expect length.is_near(measure.range(rack.edge, at => at.x).1, label_slop)
@@ -120,7 +120,7 @@ test "the heading says which side of the line to saw on" {
     ("0", "Saw in the waste, up to the middle of the line."),
     ("0.3", "Saw down the middle of the line."),
   )
-  heading = printout.with_role(drawn("20:rack5,blade={blade}"), "heading")[0]
+  heading = svg_reader.with_role(drawn("20:rack5,blade={blade}"), "heading")[0]
   expect heading.texts[0] == "20-tooth gear and 5-tooth rack"
   expect heading.texts[1] == "Sizes: module 4 mm, play 0.4 mm, blade {blade} mm. {advice}"
 }

@@ -1,11 +1,11 @@
 import ./form { Kind }
 import ./measure
-import ./printout { Drawn }
+import ./svg_reader { Drawn }
 
 // The second part of a pair, on paper and as the single sheet has it.
 fn mate_of(text: Str, chosen: Paper) -> (Tiling, Drawn) {
-  pair = printout.designed(text)
-  on_sheet = printout.with_role(printout.drawn(text), "template")[1]
+  pair = svg_reader.designed(text)
+  on_sheet = svg_reader.with_role(svg_reader.drawn(text), "template")[1]
   (Tiling.new(pair.mate, pair.request.sizes, chosen), on_sheet)
 }
 
@@ -34,7 +34,7 @@ test "a template is measured over its saw lines, without its captions or the wid
 
 test "a template with room for its captions is just as it is on the sheet" {
   (tiling, on_sheet) = mate_of(each("12:36", "10:ring40", "14:rack12"), each(Paper.all))
-  expect Drawn { ..printout.printed(tiling.whole()), origin: on_sheet.origin } == on_sheet
+  expect Drawn { ..svg_reader.printed(tiling.whole()), origin: on_sheet.origin } == on_sheet
 }
 
 test "a turned template keeps every point, and its captions stay clear of it in the window" {
@@ -48,7 +48,7 @@ test "a turned template keeps every point, and its captions stay clear of it in 
   (tiling, on_sheet) = mate_of(text, :a4)
   expect tiling.grid == Grid { across: 1, down: 1, is_turned: true }
 
-  turned = printout.printed(tiling.whole())
+  turned = svg_reader.printed(tiling.whole())
   expect turned.outlines[0].points == on_sheet.outlines[0].points.map(at => point(-at.y, at.x))
   expect turned.texts == on_sheet.texts and not crosses_words(turned, turned)
 
@@ -61,7 +61,7 @@ fn on_tiles(tiling: Tiling, role: Str) -> List<Drawn> {
   tiling.tiles()
     .flat_map(tile => tile.figures)
     .filter(figure => figure.role.starts_with(role))
-    .map(figure => printout.in_place(figure))
+    .map(figure => svg_reader.in_place(figure))
 }
 
 test "each tile shows all of the template that's in its window, and nothing else" {
@@ -115,7 +115,7 @@ test "seams are painted over the wood's color and under every line, and don't lo
   (tiling, on_sheet) = mate_of(text, :a4)
   for tile in tiling.tiles() {
     [tint, seams, lines, ..] =
-      tile.figures.map(figure => printout.in_place(figure)) else panic("expected three layers")
+      tile.figures.map(figure => svg_reader.in_place(figure)) else panic("expected three layers")
     expect tint.paints.all(paint => paint.stroke == "none")
     expect lines.role == on_sheet.role and not lines.paints.any(paint => paint.is_filled)
     expect not seams.paints.is_empty()

@@ -1,8 +1,8 @@
 import ./form { Kind }
 import ./measure
 import ./pair
-import ./printout { drawn, numbers_in }
 import ./request { Request, Sizes }
+import ./svg_reader { drawn, numbers_in }
 import ./workshop
 
 fn gear_on_rack(teeth: Int) -> Part {
@@ -78,13 +78,13 @@ test "a sawn gear has the shift that the handbooks ask for, and that its close-u
   width = 10.0 * (1.570796 + 2.0 * shift * 0.363970)
   expect (angle_across(gear.edge, radius) * radius).is_near(width, 2.0 * workshop.slop)
 
-  close_up = printout.with_role(page, "undercut")[0]
+  close_up = svg_reader.with_role(page, "undercut")[0]
   expect close_up.texts[3] == "Shifted out {(10.0 * shift).to_fixed(2)} mm"
 }
 
 test "the close-up has the bitten tooth first, and gives each root's true width" {
   page = drawn("{each(7, 12)}:40")
-  close_up = printout.with_role(page, "undercut")[0]
+  close_up = svg_reader.with_role(page, "undercut")[0]
   [plain, right_bite, left_bite, shifted] =
     close_up.outlines.map(each => each.points) else panic("expected two teeth and two bites")
   expect close_up.texts[2].starts_with("Unshifted") and close_up.texts[3].starts_with("Shifted")
@@ -115,17 +115,17 @@ test "only gears under 18 teeth get a close-up, whichever way a distance shifts 
     ("17:17,distance=69", 2),
     ("20:rack9", 0),
   )
-  expect printout.with_role(drawn(text), "undercut").size == small_gears
+  expect svg_reader.with_role(drawn(text), "undercut").size == small_gears
 }
 
 fn design_at(counts: Str, distance: F64) -> pair.Pair {
-  printout.designed("{counts},distance={distance}")
+  svg_reader.designed("{counts},distance={distance}")
 }
 
 test "axles can be moved closer right up to where a rack's tip would cut into a gear" {
   (counts, too_close) = each(("20:20", 78.5), ("12:14", 53.0), ("25:9", 68.0), ("18:8", 53.0))
   _ = design_at(counts, too_close) catch :undercut(named) {
-    closest = form.last_where(printout.designed(counts).distance(), too_close, trial => {
+    closest = form.last_where(svg_reader.designed(counts).distance(), too_close, trial => {
       _ = design_at(counts, trial) catch _ { return false }
       true
     })
@@ -145,14 +145,14 @@ test "axles can be moved closer right up to where a rack's tip would cut into a 
 
 test "a gear of 40 teeth can be moved in a whole module, whatever its mate" {
   counts = "{each(6..=40)}:40"
-  expect design_at(counts, (printout.designed(counts).distance() - 4.0).round_to(2)) succeeds
+  expect design_at(counts, (svg_reader.designed(counts).distance() - 4.0).round_to(2)) succeeds
 }
 
 test "the close-up of a gear that's shifted to fit a distance shows the tooth on its template" {
   page = drawn(each("12:14,distance=54", "12:15,distance=57.5", "17:17,distance=72"))
-  close_up = printout.with_role(page, "undercut")[1]
+  close_up = svg_reader.with_role(page, "undercut")[1]
   (_, gear) = workshop.pieces(page, 0.3)
-  said = printout.with_role(page, "heading")[0].texts.first_where(line => line.contains("to fit"))
+  said = svg_reader.with_role(page, "heading")[0].texts.first_where(line => line.contains("to fit"))
     else panic("expected a shift")
   expect close_up.texts[3] == "Shifted out {numbers_in(said)[0].to_fixed(2)} mm"
 
@@ -178,11 +178,11 @@ test "the close-up of a gear that's shifted to fit a distance shows the tooth on
 test "a close-up can be drawn at any distance and with any play that's accepted" {
   (teeth, mate_teeth) = each((5, 10), (5, 17), (8, 8), (12, 15), (17, 17), (5, 400))
   counts = "{teeth}:{mate_teeth}"
-  usual = printout.designed("{counts},play=0").distance()
+  usual = svg_reader.designed("{counts},play=0").distance()
   for moved in plane.spread(-4.0, 4.0, 16) {
     for play in plane.spread(0.0, 12.0, 24) {
       text = "{counts},distance={usual + moved},play={play}"
-      accepted = printout.designed(text) catch _ { continue }
+      accepted = svg_reader.designed(text) catch _ { continue }
       for gear in accepted.distinct_parts() {
         expect (draw(gear) is not none) == (gear.form.teeth < 18)
       }

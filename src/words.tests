@@ -1,9 +1,9 @@
 import ./form { Kind }
+import ./html_reader
 import ./pair
-import ./printer
-import ./printout
 import ./request
 import ./sheet
+import ./svg_reader
 
 fn designed(text: Str) -> Pair { pair.design(request.parse(text, Sizes {})) }
 
@@ -63,7 +63,7 @@ test "every shift that's given is true, at any scale and wherever it's given" {
   accepted = designed("{counts},module={module},axle=0.1,play=0,blade=0")
   shift = max(accepted.gear.form.shift, accepted.mate.form.shift)
 
-  on_page = printout.figures(sheet.svg([accepted])).flat_map(figure => figure.texts)
+  on_page = svg_reader.figures(sheet.svg([accepted])).flat_map(figure => figure.texts)
   given = ([summary(accepted)] + on_page).filter_map(
     text => text.lower_ascii().cut_text("shifted out ").1.map(rest => "{rest}")
   )
@@ -121,7 +121,7 @@ test "parts share a name just when they're twins, and are called by it everywher
   text = if moved == 0.0 { counts } else { "{counts},distance={usual.distance() + moved}" }
   accepted = designed(text) catch _ { return }
 
-  on_sheet = printout.figures(sheet.svg([accepted]))
+  on_sheet = svg_reader.figures(sheet.svg([accepted]))
   [first, second] = on_sheet.filter(figure => figure.role.starts_with("template"))
     else panic("expected two templates")
   expect (first.texts[0] == second.texts[0]) == (first.outlines == second.outlines)
@@ -133,7 +133,8 @@ test "parts share a name just when they're twins, and are called by it everywher
   }
 
   names = Set.of([first, second].map(figure => figure.texts[0].lower_ascii())).keys()
-  on_pages = printer.leaves(printer.bound(text, :a4)).flat_map(leaf => leaf.clipped + [leaf.footer])
+  on_pages =
+    html_reader.leaves(html_reader.bound(text, :a4)).flat_map(leaf => leaf.clipped + [leaf.footer])
   for line in (on_sheet + on_pages).flat_map(figure => figure.texts) + [summary(accepted)] {
     expect line.count("-tooth") == names.sum(name => line.lower_ascii().count(name))
     expect line[0] is not 'a'..='z'
@@ -157,7 +158,7 @@ fn is_accepted(text: Str) -> Bool {
   true
 }
 
-fn told_to_drill_at(text: Str) -> F64 { printout.numbers_in(drilling(designed(text)))[0] }
+fn told_to_drill_at(text: Str) -> F64 { svg_reader.numbers_in(drilling(designed(text)))[0] }
 
 test "any distance that two gears are told to be drilled at is accepted" (gears: Gears) {
   text = gears.text()
@@ -175,7 +176,7 @@ test "any distance that two gears are told to be drilled at is accepted" (gears:
 
 fn expect_limits_as_printed(text: Str) {
   too_far = refusal("{text},distance=1000") else panic("expected a rejection")
-  [usual, most] = printout.numbers_in(too_far) else panic("expected two figures")
+  [usual, most] = svg_reader.numbers_in(too_far) else panic("expected two figures")
   if is_accepted(text) { expect told_to_drill_at(text) == usual }
   for side in [-1.0, 1.0] {
     limit = (usual + side * most).round_to(2)

@@ -2,7 +2,7 @@
 import ./form { Kind }
 import ./measure
 import ./plane { Loop, Point, point }
-import ./printout { Drawn }
+import ./svg_reader { Drawn }
 
 // How far a sawn edge may stray, as the line is made of straight pieces with rounded numbers.
 pub const slop = 0.006
@@ -68,7 +68,7 @@ fn wood_taken(advice: Str, blade: F64) -> F64 {
 }
 
 fn sawing_advice(page: Str) -> Text {
-  sizes = printout.with_role(page, "heading")[0].texts[1]
+  sizes = svg_reader.with_role(page, "heading")[0].texts[1]
   sizes.cut_text(" mm. ").1 else panic("no advice in {sizes}")
 }
 
@@ -102,7 +102,7 @@ fn cut_out(template: Drawn, advice: Str, real_blade: F64) -> Piece {
 
 // The two parts of a drawing of one pair.
 pub fn pieces(page: Str, blade: F64) -> (Piece, Piece) {
-  [gear, mate] = printout.with_role(page, "template") else panic("expected two templates")
+  [gear, mate] = svg_reader.with_role(page, "template") else panic("expected two templates")
   advice = sawing_advice(page)
 
   // Someone who asks for no allowance still has a blade with some width.

@@ -3,7 +3,7 @@ import ./booklet
 import ./paper { Paper }
 import ./plan { Plan }
 import ./plane { Point, point }
-import ./printout { Drawn, attribute, numbers_in }
+import ./svg_reader { Drawn, attribute, numbers_in }
 
 // One sheet of paper. Only what's between `low` and `high` is printed of the `clipped` figures.
 pub data Leaf {
@@ -17,7 +17,7 @@ pub data Leaf {
 
 // The document for some pairs, which are written as on the command line.
 pub fn bound(texts: Str, chosen: Paper) -> Text {
-  booklet.bind(texts.words().map(text => Plan(printout.designed(text), chosen)), chosen).html
+  booklet.bind(texts.words().map(text => Plan(svg_reader.designed(text), chosen)), chosen).html
 }
 
 fn length(tag: Str, name: Str) -> F64 { numbers_in(attribute(tag, name).trim_suffix("mm"))[0] }
@@ -32,13 +32,14 @@ fn leaf(svg: Str) -> Leaf {
 
   (inside, some(outside)) = svg.cut_text("\n</g>\n<g class=\"ruler\"") else panic("no ruler")
   expect inside.count("<g ") == inside.count("</g>") + 1
-  [ruler, footer] = printout.figures("<g class=\"ruler\"{outside}") else panic("expected a footer")
+  [ruler, footer] =
+    svg_reader.figures("<g class=\"ruler\"{outside}") else panic("expected a footer")
   corner = point(length(clip, "x"), -length(clip, "y"))
   Leaf {
     size,
     low: corner - point(0.0, length(clip, "height")),
     high: corner + point(length(clip, "width"), 0.0),
-    clipped: printout.figures(inside),
+    clipped: svg_reader.figures(inside),
     ruler,
     footer,
   }
