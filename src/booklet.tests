@@ -1,5 +1,6 @@
 // These tests measure the printed pages.
-import ./html_reader { bound, leaves }
+import ./html_reader { leaves }
+import ./samples { bound, drawn }
 import ./svg_reader
 
 const mixed = "8:48 9:9 10:ring40,rim=8.5 14:rack20,module=4.16 20:36,module=5,blade=0 7:rack70"
@@ -23,7 +24,7 @@ test "every page is the paper's size, and its window is inside the margins and t
 }
 
 test "every page has its ruler and its words in the footer, and none covers another" {
-  on_sheet = svg_reader.with_role(svg_reader.drawn("12:36"), "ruler")[0]
+  on_sheet = svg_reader.with_role(drawn("12:36"), "ruler")[0]
   for leaf in leaves(bound("8:60 900:ring1000,module=0.3,play=0,blade=0", each(Paper.all))) {
     expect leaf.ruler.lines == on_sheet.lines and leaf.ruler.texts == on_sheet.texts
 
@@ -71,7 +72,7 @@ test "each pair starts a page with its heading, and has all of the sheet's close
   for at, text in mixed.words().list() {
     name = "Pair {at + 1}, {text.cut(',').0}"
     own = all.filter(leaf => leaf.footer.texts.has(name))
-    on_sheet = svg_reader.drawn(text)
+    on_sheet = drawn(text)
     heading = own[0].clipped[0]
     expect heading.role == "heading"
     expect heading.texts.filter(line => not line.contains(" page"))

@@ -1,7 +1,4 @@
 // Reads pages back out of the HTML. Places are measured from the paper's top left, and y points up.
-import ./booklet
-import ./paper { Paper }
-import ./plan { Plan }
 import ./plane { Point, point }
 import ./svg_reader { Drawn, attribute, numbers_in }
 
@@ -13,11 +10,6 @@ pub data Leaf {
   clipped: List<Drawn>,
   ruler: Drawn,
   footer: Drawn,
-}
-
-// The document for some pairs, which are written as on the command line.
-pub fn bound(texts: Str, chosen: Paper) -> Text {
-  booklet.bind(texts.words().map(text => Plan(svg_reader.designed(text), chosen)), chosen).html
 }
 
 fn length(tag: Str, name: Str) -> F64 { numbers_in(attribute(tag, name).trim_suffix("mm"))[0] }

@@ -4,6 +4,7 @@ import ./html_reader { Leaf }
 import ./measure
 import ./paper { Paper }
 import ./plane { Point, point }
+import ./samples { bound, designed, drawn }
 import ./svg_reader { Drawn }
 
 // Numbers are printed to a thousandth of a millimeter.
@@ -98,8 +99,8 @@ fn turned(figure: Drawn) -> Drawn {
 
 // Joins the pages of a pair's second part, if it's split, and returns how many there are.
 fn expect_joined(text: Str, chosen: Paper) -> Int {
-  on_sheet = svg_reader.with_role(svg_reader.drawn(text), "template")[1]
-  leaves = html_reader.leaves(html_reader.bound(text, chosen))
+  on_sheet = svg_reader.with_role(drawn(text), "template")[1]
+  leaves = html_reader.leaves(bound(text, chosen))
   tiles = leaves.filter(leaf => leaf.footer.texts[0].starts_with("{on_sheet.texts[0]}, row"))
   if tiles.is_empty() { return 0 }
 
@@ -151,12 +152,12 @@ type Tenths = Int where 30 <= it <= 120
 test "any split template joins up" (kind: Kind, teeth: SomeTeeth, module: Tenths, chosen: Paper) {
   set_time_limit(120s)
   text = "9:{kind.name}{teeth},module={F64(module) / 10.0}"
-  _ = svg_reader.designed(text) catch _ { return }
+  _ = designed(text) catch _ { return }
   if expect_joined(text, chosen) > 0 { return }
 
   // Otherwise it's on one page, with its captions.
-  on_sheet = svg_reader.with_role(svg_reader.drawn(text), "template")[1]
-  leaves = html_reader.leaves(html_reader.bound(text, chosen))
+  on_sheet = svg_reader.with_role(drawn(text), "template")[1]
+  leaves = html_reader.leaves(bound(text, chosen))
   [whole] = leaves
       .flat_map(leaf => leaf.with_role("template"))
       .filter(figure => figure.texts == on_sheet.texts)
@@ -182,9 +183,9 @@ fn nearest_seam(leaves: [Leaf], name: Str) -> F64 {
 
 // Returns how many warnings there are.
 fn expect_warned_of_seams(text: Str, chosen: Paper) -> Int {
-  leaves = html_reader.leaves(html_reader.bound(text, chosen))
+  leaves = html_reader.leaves(bound(text, chosen))
   var expected = List<Text>()
-  for template in svg_reader.with_role(svg_reader.drawn(text), "template") {
+  for template in svg_reader.with_role(drawn(text), "template") {
     name = template.texts[0]
     hole = template.circles.first_where(circle => circle.role == "drill") else continue
     if nearest_seam(leaves, name) < hole.radius {
@@ -236,6 +237,6 @@ test "any seam through an axle hole is warned of, and no other" (
 ) {
   set_time_limit(120s)
   text = "{teeth}:{kind.name}{mate_teeth},axle={axle},spokes=0"
-  _ = svg_reader.designed(text) catch _ { return }
+  _ = designed(text) catch _ { return }
   _ = expect_warned_of_seams(text, chosen)
 }

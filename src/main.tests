@@ -2,6 +2,7 @@
 import server/scenarios { CommandResult, read_file, run_command }
 import ./html_reader
 import ./plane
+import ./samples { drawn }
 import ./svg_reader { Drawn }
 
 fn with_tool(scene: fn()) { scenarios.run(main, autostart: false, scene) }
@@ -163,7 +164,7 @@ test "each pair is drawn just as it would be alone, with its own sizes" with sce
   with_tool(() => {
     pairs = ["9:14,blade=1", "12:ring30,module=3,play=0.1", "20:rack5,rim=5", "9:14"]
     together = run_command("{pairs.join(" ")} --axle 5").stdout
-    expect sections(together) == pairs.flat_map(text => sections(svg_reader.drawn("{text},axle=5")))
+    expect sections(together) == pairs.flat_map(text => sections(drawn("{text},axle=5")))
   })
 }
 

@@ -2,7 +2,8 @@
 import ./form { Kind }
 import ./measure
 import ./paper { Paper }
-import ./svg_reader { Drawn, drawn, numbers_in }
+import ./samples { designed, drawn }
+import ./svg_reader { Drawn, numbers_in }
 import ./workshop { Piece, slop }
 
 const blade = 1.0
@@ -88,7 +89,7 @@ test "the rolling circles touch, and are in the ratio of the teeth" {
 }
 
 test "a view is left at full size right up to the size of the window" {
-  pair = svg_reader.designed("16:{each(Kind.all).name}37")
+  pair = designed("16:{each(Kind.all).name}37")
   full = draw(pair)
   size = full.bounds().size()
   expect draw_within(pair, size) == full
@@ -100,7 +101,7 @@ test "a view is left at full size right up to the size of the window" {
 
 test "a shrunk view fills the window, and keeps its shape and its true dimensions" {
   text = each("8:90", "12:ring90", "14:rack40", "14:rack3,rim=1000", "7:9,module=100")
-  pair = svg_reader.designed(text)
+  pair = designed(text)
   window = each(Paper.a4, Paper.tabloid).window()
   full = svg_reader.printed(draw(pair))
   shrunk = svg_reader.printed(draw_within(pair, window))

@@ -1,13 +1,9 @@
 import math { pi }
-import ./form { Kind, Teeth }
+import ./form { Teeth }
 import ./plane { Point, point }
 import ./request { Sizes }
-import ./svg_reader
+import ./samples { ask, drawn }
 import ./workshop { slop }
-
-fn ask(teeth: Teeth, mate: Kind, mate_teeth: Teeth, sizes: Sizes = Sizes {}) -> Pair {
-  design(Request { teeth, mate, mate_teeth, sizes })
-}
 
 test "large gears are standard, as in the handbooks" {
   pair = ask(20, :gear, 40)
@@ -83,12 +79,12 @@ expect ask(30, :ring, each(3, 29, 30, 31, 32, 35)) fails :ring_too_small
 
 test "an axle is accepted right up to the sawn roots, whichever gear comes first" {
   counts = each("36:12", "12:36", "9:7", "7:9", "21:20", "15:15", "12:ring40", "30:rack3")
-  (first, second) = workshop.pieces(svg_reader.drawn(counts), 0.3)
+  (first, second) = workshop.pieces(drawn(counts), 0.3)
   roots = 2.0
     * if second.kind is :gear { min(first.roots(), second.roots()) } else { first.roots() }
-  expect svg_reader.drawn("{counts},axle={roots - 2.0 * slop}") succeeds
+  expect drawn("{counts},axle={roots - 2.0 * slop}") succeeds
 
-  _ = svg_reader.drawn("{counts},axle={roots + 2.0 * slop}") catch :axle_too_wide(widest) {
+  _ = drawn("{counts},axle={roots + 2.0 * slop}") catch :axle_too_wide(widest) {
     expect widest.is_near(roots, 2.0 * slop)
     return
   }

@@ -1,6 +1,7 @@
+import ./samples { designed }
 import ./svg_reader
 
-fn planned(text: Str, chosen: Paper) -> Plan { Plan(svg_reader.designed(text), chosen) }
+fn planned(text: Str, chosen: Paper) -> Plan { Plan(designed(text), chosen) }
 
 // A page's place if it has one, and otherwise what's on it.
 fn contents(page: Page) -> Text {

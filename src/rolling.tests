@@ -7,6 +7,7 @@ import ./measure
 import ./pair { Pair }
 import ./plane { Loop, Point, point }
 import ./request { Request, Sizes }
+import ./samples { is_accepted, requested }
 import ./sheet
 import ./svg_reader
 import ./workshop
@@ -144,7 +145,7 @@ test "any pair that's accepted turns smoothly" (
 test "templates that are sawn, and drilled as the drawing says, turn with the play asked for" {
   counts = each("20:31", "8:8", "25:9", "6:rack7", "17:rack9", "7:ring30", "18:ring40")
   sizes = each("play=0,blade=0", "play=0.5,blade=0.3", "play=0.2,blade=2,module=5,rim=3")
-  expect_to_roll_once_sawn(request.parse("{counts},{sizes}", Sizes {}), 9)
+  expect_to_roll_once_sawn(requested("{counts},{sizes}"), 9)
 }
 
 test "templates with hundreds of teeth turn smoothly once they're sawn" {
@@ -161,7 +162,7 @@ test "templates with hundreds of teeth turn smoothly once they're sawn" {
 }
 
 test "templates with no allowance for the blade don't jam, if they're sawn as the drawing says" {
-  expect_to_roll_once_sawn(request.parse("20:40,blade=0", Sizes {}), 4)
+  expect_to_roll_once_sawn(requested("20:40,blade=0"), 4)
 }
 
 type Halves = Int where 1 <= it <= 16
@@ -227,11 +228,6 @@ fn with_play(wanted: Request, play: F64) -> Request {
   Request { ..wanted, sizes: Sizes { ..wanted.sizes, play } }
 }
 
-fn is_accepted(wanted: Request) -> Bool {
-  _ = pair.design(wanted) catch _ { return false }
-  true
-}
-
 test "a pair is accepted right up to the point where its sawn teeth would let go" {
   counts = each("7:8", "30:9", "20:31", "6:rack7", "20:rack7", "8:ring30")
   wanted = request.parse(counts, Sizes { module: 10.0 })
@@ -253,7 +249,7 @@ test "templates for a chosen distance turn at just that distance, with the play 
     ("60:7", 132.3),
   )
   sizes = each("play=0,blade=0", "play=0.8,blade=0.5")
-  wanted = request.parse("{counts},distance={distance},{sizes}", Sizes {})
+  wanted = requested("{counts},distance={distance},{sizes}")
   expect sawn(wanted).distance == distance
   expect_to_roll_once_sawn(wanted, 6)
   expect measured_contact(wanted).is_near(pair.design(wanted).contact(), 0.005)
@@ -267,7 +263,7 @@ test "pairs turn smoothly once they're sawn, at each distance that's accepted" {
   usual = pair.design(with_play(wanted, 0.0)).distance()
   var accepted = 0
   for moved in [-3.99, -2.0, -0.5, 0.1, 0.4, 2.0, 3.99] {
-    at_distance = with_distance(wanted, usual + moved)
+    at_distance = with_rounded_distance(wanted, usual + moved)
     if not is_accepted(at_distance) { continue }
     expect_to_roll_once_sawn(at_distance, 3)
     accepted += 1
@@ -277,8 +273,8 @@ test "pairs turn smoothly once they're sawn, at each distance that's accepted" {
 }
 
 // To a hundredth of a millimeter, as the drawing gives it.
-fn with_distance(wanted: Request, distance: F64) -> Request {
-  Request { ..wanted, sizes: Sizes { ..wanted.sizes, distance: distance.round_to(2) } }
+fn with_rounded_distance(wanted: Request, distance: F64) -> Request {
+  wanted.with_distance(distance.round_to(2))
 }
 
 type SomeTeeth = Int where 7 <= it <= 60
@@ -297,7 +293,7 @@ test "any templates that are drawn for a distance are uncrossed, and turn at it"
   plain = Request { teeth: counts.0, mate: :gear, mate_teeth: counts.1, sizes }
   usual = pair.design(plain) catch _ { return }
   distance = usual.distance() + module * F64(moved) / 100.0
-  wanted = with_distance(with_play(plain, module * F64(play) / 15.0), distance)
+  wanted = with_rounded_distance(with_play(plain, module * F64(play) / 15.0), distance)
   if not is_accepted(wanted) { return }
 
   page = sheet.svg([pair.design(wanted)])
@@ -313,8 +309,9 @@ test "any templates that are drawn for a distance are uncrossed, and turn at it"
 test "a distance is accepted right up to the point where the sawn teeth would let go" {
   (counts, usual) = each(("9:10", 41.1), ("14:7", 44.7))
   wanted = request.parse(counts, Sizes { play: 1.0 })
-  most = form.last_where(usual + 0.1, usual + 4.0, at => is_accepted(with_distance(wanted, at)))
-  expect pair.design(with_distance(wanted, most + 0.01)) fails :lets_go(_)
-  expect measured_contact(with_distance(wanted, most)).is_near(1.0, 0.005)
-  expect_to_roll_once_sawn(with_distance(wanted, most), 9)
+  most =
+    form.last_where(usual + 0.1, usual + 4.0, at => is_accepted(with_rounded_distance(wanted, at)))
+  expect pair.design(with_rounded_distance(wanted, most + 0.01)) fails :lets_go(_)
+  expect measured_contact(with_rounded_distance(wanted, most)).is_near(1.0, 0.005)
+  expect_to_roll_once_sawn(with_rounded_distance(wanted, most), 9)
 }

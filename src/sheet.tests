@@ -1,10 +1,11 @@
 // These tests measure the SVG itself.
-import ./form { Kind, Teeth }
+import ./form { Kind }
 import ./measure
 import ./pair
 import ./plane { point }
 import ./request { Request, Sizes }
-import ./svg_reader { Drawn, drawn }
+import ./samples { designed, drawn }
+import ./svg_reader { Drawn }
 
 test "the ruler is as long as its caption says, with a tick every 10 mm" {
   [ruler] = svg_reader.with_role(drawn("12:36"), "ruler") else panic("expected one ruler")
@@ -22,7 +23,7 @@ test "the ruler is as long as its caption says, with a tick every 10 mm" {
 
 test "figures are on the page in reading order, and none covers another" {
   texts = each("12:36", "40:9 10:ring40 14:rack12", "7:rack60,module=1,axle=2 9:12,module=20")
-  page = svg(texts.words().map(text => pair.design(request.parse(text, Sizes {}))))
+  page = svg(texts.words().map(text => designed(text)))
   [_, _, width, height] =
     svg_reader.numbers_in(svg_reader.attribute(page, "viewBox")) else panic("expected a box")
   extents = svg_reader.figures(page).map(figure => figure.extent())

@@ -1,6 +1,6 @@
 import ./form { Form, Teeth }
 import ./measure
-import ./svg_reader { drawn }
+import ./samples { drawn }
 import ./workshop
 
 fn gear_with(teeth: Teeth, module: F64) -> Part {

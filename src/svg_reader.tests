@@ -2,10 +2,7 @@
 import math { tau }
 import ./drawing { Figure }
 import ./measure
-import ./pair { Pair }
 import ./plane { Loop, Point, point, polar }
-import ./request { Sizes }
-import ./sheet
 
 pub data Circle { role: Text, x: F64, y: F64, radius: F64 }
 pub data Outline { role: Text, points: Loop }
@@ -33,12 +30,6 @@ pub data Drawn {
   text_corners: List<Point> = [],
   paints: List<Paint> = [],  // For every shape but text, in the order that they're painted.
 }
-
-// A pair, which is written as on the command line.
-pub fn designed(text: Str) -> Pair { pair.design(request.parse(text, Sizes {})) }
-
-// The drawing for one pair.
-pub fn drawn(text: Str) -> Text { sheet.svg([designed(text)]) }
 
 pub fn Circle.center(self) -> Point { point(@x, @y) }
 

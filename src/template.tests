@@ -1,10 +1,9 @@
 // These tests saw the printed templates out, and measure the wood.
 import math { pi }
 import ./measure
-import ./pair
 import ./plane { Point }
-import ./request
-import ./svg_reader { drawn, numbers_in }
+import ./samples { designed, drawn }
+import ./svg_reader { numbers_in }
 import ./workshop { slop }
 
 // Labels are rounded to a hundredth of a millimeter.
@@ -17,12 +16,12 @@ fn expect_same_path(one: [Point], other: [Point]) {
 
 test "sawing down the middle of the line leaves the finished shape, all the way around" {
   text = "{each("7:12", "9:ring20", "14:rack4")},blade={each(0.0, 0.3, 1.5)}"
-  designed = pair.design(request.parse(text, Sizes {}))
-  (gear, mate) = workshop.pieces(drawn(text), designed.request.sizes.blade)
-  expect_same_path(gear.edge, designed.gear.outline(0.0))
+  pair = designed(text)
+  (gear, mate) = workshop.pieces(drawn(text), pair.request.sizes.blade)
+  expect_same_path(gear.edge, pair.gear.outline(0.0))
 
-  corner = if mate.kind is :rack { point(-2.0 * pi, designed.mate.back()) } else { point(0.0, 0.0) }
-  expect_same_path(mate.edge, designed.mate.outline(0.0).map(at => at - corner))
+  corner = if mate.kind is :rack { point(-2.0 * pi, pair.mate.back()) } else { point(0.0, 0.0) }
+  expect_same_path(mate.edge, pair.mate.outline(0.0).map(at => at - corner))
 }
 
 test "a gear's label gives its teeth, its size across the tips and its axle hole" {

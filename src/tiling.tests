@@ -1,11 +1,12 @@
 import ./form { Kind }
 import ./measure
+import ./samples { designed, drawn }
 import ./svg_reader { Drawn }
 
 // The second part of a pair, on paper and as the single sheet has it.
 fn mate_of(text: Str, chosen: Paper) -> (Tiling, Drawn) {
-  pair = svg_reader.designed(text)
-  on_sheet = svg_reader.with_role(svg_reader.drawn(text), "template")[1]
+  pair = designed(text)
+  on_sheet = svg_reader.with_role(drawn(text), "template")[1]
   (Tiling.new(pair.mate, pair.request.sizes, chosen), on_sheet)
 }
 

@@ -2,7 +2,8 @@ import ./form { Kind }
 import ./measure
 import ./pair
 import ./request { Request, Sizes }
-import ./svg_reader { drawn, numbers_in }
+import ./samples { designed, drawn, is_accepted, requested }
+import ./svg_reader { numbers_in }
 import ./workshop
 
 fn gear_on_rack(teeth: Int) -> Part {
@@ -118,16 +119,13 @@ test "only gears under 18 teeth get a close-up, whichever way a distance shifts 
   expect svg_reader.with_role(drawn(text), "undercut").size == small_gears
 }
 
-fn design_at(counts: Str, distance: F64) -> pair.Pair {
-  svg_reader.designed("{counts},distance={distance}")
-}
+fn design_at(counts: Str, distance: F64) -> pair.Pair { designed("{counts},distance={distance}") }
 
 test "axles can be moved closer right up to where a rack's tip would cut into a gear" {
   (counts, too_close) = each(("20:20", 78.5), ("12:14", 53.0), ("25:9", 68.0), ("18:8", 53.0))
   _ = design_at(counts, too_close) catch :undercut(named) {
-    closest = form.last_where(svg_reader.designed(counts).distance(), too_close, trial => {
-      _ = design_at(counts, trial) catch _ { return false }
-      true
+    closest = form.last_where(designed(counts).distance(), too_close, trial => {
+      is_accepted(requested(counts).with_distance(trial))
     })
 
     expect design_at(counts, closest - 1e-6) fails :undercut(_)
@@ -145,7 +143,7 @@ test "axles can be moved closer right up to where a rack's tip would cut into a 
 
 test "a gear of 40 teeth can be moved in a whole module, whatever its mate" {
   counts = "{each(6..=40)}:40"
-  expect design_at(counts, (svg_reader.designed(counts).distance() - 4.0).round_to(2)) succeeds
+  expect design_at(counts, (designed(counts).distance() - 4.0).round_to(2)) succeeds
 }
 
 test "the close-up of a gear that's shifted to fit a distance shows the tooth on its template" {
@@ -178,11 +176,11 @@ test "the close-up of a gear that's shifted to fit a distance shows the tooth on
 test "a close-up can be drawn at any distance and with any play that's accepted" {
   (teeth, mate_teeth) = each((5, 10), (5, 17), (8, 8), (12, 15), (17, 17), (5, 400))
   counts = "{teeth}:{mate_teeth}"
-  usual = svg_reader.designed("{counts},play=0").distance()
+  usual = designed("{counts},play=0").distance()
   for moved in plane.spread(-4.0, 4.0, 16) {
     for play in plane.spread(0.0, 12.0, 24) {
       text = "{counts},distance={usual + moved},play={play}"
-      accepted = svg_reader.designed(text) catch _ { continue }
+      accepted = designed(text) catch _ { continue }
       for gear in accepted.distinct_parts() {
         expect (draw(gear) is not none) == (gear.form.teeth < 18)
       }

@@ -1,18 +1,8 @@
 import ./form { Kind }
 import ./html_reader
-import ./pair
-import ./request
+import ./samples { bound, designed, is_accepted, refusal, requested }
 import ./sheet
 import ./svg_reader
-
-fn designed(text: Str) -> Pair { pair.design(request.parse(text, Sizes {})) }
-
-// What a pair is told, or none if it's accepted.
-fn refusal(text: Str) -> Text? {
-  wanted = request.parse(text, Sizes {})
-  _ = pair.design(wanted) catch rejection { return why_rejected(advice.verdict(wanted, rejection)) }
-  none
-}
 
 test "a contact ratio under 1.1 gets a warning" {
   var warned = 0
@@ -133,8 +123,7 @@ test "parts share a name just when they're twins, and are called by it everywher
   }
 
   names = Set.of([first, second].map(figure => figure.texts[0].lower_ascii())).keys()
-  on_pages =
-    html_reader.leaves(html_reader.bound(text, :a4)).flat_map(leaf => leaf.clipped + [leaf.footer])
+  on_pages = html_reader.leaves(bound(text, :a4)).flat_map(leaf => leaf.clipped + [leaf.footer])
   for line in (on_sheet + on_pages).flat_map(figure => figure.texts) + [summary(accepted)] {
     expect line.count("-tooth") == names.sum(name => line.lower_ascii().count(name))
     expect line[0] is not 'a'..='z'
@@ -153,31 +142,26 @@ fn Gears.text(self) -> Text {
   "{@teeth}:{@mate_teeth},module={module},play={module * F64(@play) / 100.0},blade=0,axle=0.1"
 }
 
-fn is_accepted(text: Str) -> Bool {
-  _ = designed(text) catch _ { return false }
-  true
-}
-
 fn told_to_drill_at(text: Str) -> F64 { svg_reader.numbers_in(drilling(designed(text)))[0] }
 
 test "any distance that two gears are told to be drilled at is accepted" (gears: Gears) {
   text = gears.text()
-  if not is_accepted(text) { return }
+  if not is_accepted(requested(text)) { return }
   usual = told_to_drill_at(text)
   expect designed("{text},distance={usual}") == designed(text)
 
   // Rounding matters most at the very ends of the distances that are accepted.
   for beyond in [0.1, 1000.0] {
-    end = form.last_where(usual, beyond, trial => is_accepted("{text},distance={trial}"))
+    end = form.last_where(usual, beyond, trial => is_accepted(requested("{text},distance={trial}")))
     told = told_to_drill_at("{text},distance={end}")
-    expect told.is_near(end, 0.0051) and is_accepted("{text},distance={told}")
+    expect told.is_near(end, 0.0051) and is_accepted(requested("{text},distance={told}"))
   }
 }
 
 fn expect_limits_as_printed(text: Str) {
   too_far = refusal("{text},distance=1000") else panic("expected a rejection")
   [usual, most] = svg_reader.numbers_in(too_far) else panic("expected two figures")
-  if is_accepted(text) { expect told_to_drill_at(text) == usual }
+  if is_accepted(requested(text)) { expect told_to_drill_at(text) == usual }
   for side in [-1.0, 1.0] {
     limit = (usual + side * most).round_to(2)
     at_limit = refusal("{text},distance={limit}")
@@ -198,11 +182,13 @@ test "the limits are as printed where a figure is a tie, or its rounding is much
 
 // Tries each hundredth of a millimeter up to two modules from a distance, which is in thousandths.
 fn nearest_by_trial(text: Str, distance: Int) -> F64? {
-  module = request.parse(text, Sizes {}).sizes.module
+  module = requested(text).sizes.module
   span = (module * 200.0 + 3.0).ceil().to_int() else panic("a module is finite")
   var accepted = List<Int>()
   for trial in distance / 10 - span..=distance / 10 + span {
-    if is_accepted("{text},distance={(F64(trial) / 100.0).to_fixed(2)}") { accepted.push(trial) }
+    if is_accepted(requested("{text},distance={(F64(trial) / 100.0).to_fixed(2)}")) {
+      accepted.push(trial)
+    }
   }
 
   F64(try accepted.min_by(trial => ((trial * 10 - distance).abs(), -trial))) / 100.0
