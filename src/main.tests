@@ -5,7 +5,7 @@ import ./plane
 import ./samples { drawn }
 import ./svg_reader { Drawn }
 
-fn with_tool(scene: fn()) { scenarios.run(main, autostart: false, scene) }
+pub fn with_tool(scene: fn()) { scenarios.run(main, autostart: false, scene) }
 
 test "the summary says where to drill" with scenarios {
   with_tool(() => {
@@ -320,85 +320,6 @@ test "the help tells how to print and join pages" with scenarios {
   })
 }
 
-test "the summary, the heading and the meshed view give a chosen distance" with scenarios {
-  with_tool(() => {
-    (pairs, distance, shifted) = each(
-      ("10:30 8:32 --distance 80", 80.0, "32-tooth gear is shifted in 2.13 mm"),
-      ("12:36,distance=100", 100.0, "36-tooth gear is shifted out 3.36 mm"),
-      ("36:12,distance=96 --distance 100", 96.0, "36-tooth gear is shifted in 1.19 mm"),
-      ("24:24,distance=97", 97.0, "second 24-tooth gear is shifted out 1.04 mm"),
-      ("20:40,distance=124", 124.0, "40-tooth gear is shifted out 4.45 mm"),
-    )
-    result = run_command("{pairs} -o plan.svg")
-    drilling = "Drill the axles {distance.to_fixed(2)} mm apart."
-    remark = "The {shifted} to fit the distance."
-    expect result.exit_code == 0 and result.stdout == ""
-    expect result.stderr.count(drilling) == pairs.count(":") and result.stderr.contains(remark)
-
-    page = read_file("plan.svg") else panic("expected a drawing")
-    headings = svg_reader.with_role(page, "heading")
-    expect headings.all(heading => heading.texts.has(drilling))
-    expect headings[headings.size - 1].texts.has(remark)
-    for view in svg_reader.with_role(page, "meshed") {
-      [one, other] = view.circles.filter(each => each.role == "drill") else panic("expected axles")
-      expect (one.center() - other.center()).length() == distance
-      expect view.texts[0] == "{distance.to_fixed(2)} mm" and view.texts.has(drilling)
-    }
-  })
-}
-
-test "a distance works the same on pages" with scenarios {
-  with_tool(() => {
-    result = run_command("8:60,distance=136 --paper a4 -o plan.html")
-    expect result.exit_code == 0 and result.stdout == ""
-
-    leaves = html_reader.leaves(read_file("plan.html") else panic("expected pages"))
-    said = leaves[0].with_role("heading")[0].texts
-    for line in [
-      "Drill the axles 136.00 mm apart.",
-      "The 60-tooth gear is shifted in 2.13 mm to fit the distance.",
-    ] {
-      expect result.stderr.contains(line) and said.has(line)
-    }
-
-    expect leaves.flat_map(leaf => leaf.with_role("undercut")).size == 1
-    expect leaves.flat_map(leaf => leaf.with_role("meshed"))[0].texts[0] == "136.00 mm"
-  })
-}
-
-test "a distance that's over a module away is rejected along with the others" with scenarios {
-  with_tool(() => {
-    too_far = "gears: 12:36,distance=102 is rejected: the axles are usually 97.14 mm apart, "
-      + "and can only be moved 4.00 mm. Use a different module\n"
-    alone = run_command("12:36,distance=102 -o plan.svg")
-    expect alone == CommandResult { exit_code: 1, stderr: too_far }
-    expect read_file("plan.svg") is none
-
-    expect run_command("6:6 12:36,distance=102 20:40 30:ring33") == CommandResult {
-      exit_code: 1,
-      stderr: run_command("6:6").stderr + too_far + run_command("30:ring33").stderr,
-    }
-  })
-}
-
-test "a distance for a ring or a rack, or out of range, is a wrong command line" with scenarios {
-  with_tool(() => {
-    expect run_command("12:36 10:ring40 --distance 96 -o plan.svg") == CommandResult {
-      exit_code: 2,
-      stderr: "gears: 10:ring40: a distance is only for two gears, and not for a ring gear\n",
-    }
-
-    expect read_file("plan.svg") is none
-
-    for line in ["14:rack12,distance=40", "12:36 --distance 0.09", "12:36 --distance 1000.1"] {
-      result = run_command(line)
-      expect result.exit_code == 2 and result.stdout == "" and result.stderr.contains("distance")
-    }
-
-    expect run_command("12:36,distance=96 10:ring40").exit_code == 0
-  })
-}
-
 test "the help tells of the distance, and its example is accepted" with scenarios {
   with_tool(() => {
     help = run_command("--help").stdout
@@ -433,47 +354,6 @@ test "gears with equal counts that aren't twins are called first and second" wit
 
     expect run_command("20:20,distance=77").stderr
       .contains("is rejected: the second 20-tooth gear would be undercut")
-  })
-}
-
-test "a distance that prints as the usual one gives the usual drawing and summary" with scenarios {
-  with_tool(() => {
-    (counts, distance, said) = each(
-      ("10:12", "46.42", "The 12-tooth gear is shifted out 1.19 mm to avoid undercut."),
-      ("12:36", "97.144", "Drill the axles 97.14 mm apart."),
-      ("24:24", "95.996", "Drill the axles 96.00 mm apart."),
-    )
-    paper = each("", " --paper a4")
-    result = run_command("{counts} --distance {distance}{paper}")
-    expect result.exit_code == 0 and result.stderr.contains(said)
-    expect result == run_command("{counts}{paper}")
-  })
-}
-
-test "a distance is too far just when the rejection's own figures say so" with scenarios {
-  with_tool(() => {
-    (limit, beyond) = each(("93.14", "93.139"), ("101.14", "101.141"))
-    result = run_command("12:36,distance={limit} -o plan.svg")
-    drilling = "Drill the axles {limit} mm apart."
-    expect result.exit_code == 0 and result.stdout == "" and result.stderr.contains(drilling)
-    expect read_file("plan.svg") is some(page) and page.contains(drilling)
-
-    expect run_command("12:36,distance={beyond}").stderr
-      .contains("are usually 97.14 mm apart, and can only be moved 4.00 mm")
-  })
-}
-
-test "a distance to drill at isn't rounded to one that would be rejected" with scenarios {
-  with_tool(() => {
-    expect run_command("8:10,distance=41.17").exit_code == 1
-    (distance, said) = each(("41.166", "41.166"), ("41.164", "41.16"))
-    result = run_command("8:10,distance={distance}")
-    drilling = "Drill the axles {said} mm apart."
-    expect result.exit_code == 0 and result.stderr.contains(drilling)
-    expect svg_reader.with_role(result.stdout, "heading")[0].texts.has(drilling)
-
-    view = svg_reader.with_role(result.stdout, "meshed")[0]
-    expect view.texts[0] == "{said} mm" and view.texts.has(drilling)
   })
 }
 

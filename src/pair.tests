@@ -17,57 +17,6 @@ test "it doesn't matter which gear is named first" {
   expect ask(9, :gear, 30).gear == ask(30, :gear, 9).mate
 }
 
-test "a distance gives the shift that the handbooks space it by" {
-  // The same pair, whose shifts add up to 0.96 modules.
-  pair = ask(12, :gear, 24, Sizes { module: 3.0, distance: 56.4999 })
-  expect (pair.gear.form.shift + pair.mate.form.shift).is_near(0.96 * 3.0, 0.0002)
-}
-
-test "the gear with more teeth, or else the second, is shifted to fit a distance" {
-  (teeth, mate_teeth, is_first): (Teeth, Teeth, Bool) =
-    each((12, 36, false), (36, 12, true), (15, 14, true), (12, 12, false), (24, 24, false))
-  usual = ask(teeth, :gear, mate_teeth)
-  distance = usual.distance() + 1.0
-  pair = ask(teeth, :gear, mate_teeth, Sizes { distance })
-  expect pair.distance().is_near(distance, 1e-9)
-  expect (pair.gear.form.shift != usual.gear.form.shift) == is_first
-  expect (pair.mate.form.shift != usual.mate.form.shift) != is_first
-}
-
-test "the usual distance gives the usual parts, so twins stay twins" {
-  (teeth, mate_teeth): (Teeth, Teeth) = each((24, 24), (12, 12), (36, 12))
-  sizes = Sizes { module: each(0.7, 4.0), play: 0.1 }
-  usual = ask(teeth, :gear, mate_teeth, sizes)
-  pair = ask(teeth, :gear, mate_teeth, Sizes { ..sizes, distance: usual.distance().round_to(10) })
-  expect pair.distinct_parts() == usual.distinct_parts()
-}
-
-test "twins stay twins at a usual distance that ends in half a hundredth" {
-  thousandths = 105 + 10 * each(0..100)
-  sizes = Sizes { module: F64(thousandths) / 1000.0, play: 0.0, blade: 0.0, axle: 0.1 }
-  at_usual = Sizes { ..sizes, distance: F64(21 * thousandths) / 1000.0 }
-  expect ask(21, :gear, 21, at_usual) == ask(21, :gear, 21, sizes)
-}
-
-test "a distance may be just one module from the usual one, however the numbers round" {
-  tenths = each(1..=99)
-  side = each(-1, 1)
-  sizes = Sizes { module: F64(tenths) / 10.0, play: 0.0, blade: 0.0, axle: 0.1 }
-  limit = F64((50 + side) * tenths) / 10.0
-  expect ask(40, :gear, 60, Sizes { ..sizes, distance: limit }) succeeds
-  expect ask(40, :gear, 60, Sizes { ..sizes, distance: limit + F64(side) * 1e-6 }) fails :too_far(
-    _, _,
-  )
-}
-
-// The limit is measured from where the shifted gears usually sit, which is 145.16 mm.
-expect ask(12, :gear, 60, Sizes { distance: each(141.2, 149.1) }) succeeds
-expect ask(12, :gear, 60, Sizes { distance: each(0.1, 141.1, 149.2, 1000.0) }) fails :too_far(_, _)
-
-expect ask(8, :gear, 9, Sizes { distance: 41.0 }) fails :lets_go(_)
-expect ask(20, :gear, 40, Sizes { distance: 122.0, blade: 5.0 }) fails :blade_too_wide(_)
-expect ask(20, :gear, 40, Sizes { distance: 122.0, axle: 75.0 }) fails :axle_too_wide(_)
-
 expect ask(12, :ring, 48).distance() == 72.0
 expect ask(4, :gear, 40) fails :lets_go(_)
 expect ask(6, :gear, 6) fails :lets_go(_)

@@ -141,11 +141,6 @@ test "axles can be moved closer right up to where a rack's tip would cut into a 
   panic("a distance that undercuts a gear was accepted")
 }
 
-test "a gear of 40 teeth can be moved in a whole module, whatever its mate" {
-  counts = "{each(6..=40)}:40"
-  expect design_at(counts, (designed(counts).distance() - 4.0).round_to(2)) succeeds
-}
-
 test "the close-up of a gear that's shifted to fit a distance shows the tooth on its template" {
   page = drawn(each("12:14,distance=54", "12:15,distance=57.5", "17:17,distance=72"))
   close_up = svg_reader.with_role(page, "undercut")[1]

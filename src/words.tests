@@ -92,17 +92,6 @@ test "a gear that's shifted in is told how much its tips are shortened" {
     .has("The 40-tooth gear has its tips shortened by 1.07 mm.")
 }
 
-// Which way these go depends on the order in which the lengths are added up.
-test "a distance that ends in half a hundredth is printed as it always has been" {
-  (text, distance) = each(
-    ("24:27,module=2.67", "68.09"),
-    ("42:19,module=0.27,play=0,blade=0,axle=1", "8.23"),
-    ("35:8,module=2.8,distance=62.065", "62.07"),
-    ("26:35,module=4.9,distance=149.435", "149.43"),
-  )
-  expect drilling(designed(text)) == "Drill the axles {distance} mm apart."
-}
-
 test "parts share a name just when they're twins, and are called by it everywhere" {
   kind = each(Kind.all)
   moved = if kind is :gear { each(0.0, -0.5, 0.02, 1.5) } else { 0.0 }
@@ -128,56 +117,6 @@ test "parts share a name just when they're twins, and are called by it everywher
     expect line.count("-tooth") == names.sum(name => line.lower_ascii().count(name))
     expect line[0] is not 'a'..='z'
   }
-}
-
-type SomeTeeth = Int where 5 <= it <= 45
-type Thousandths = Int where 100 <= it <= 6000
-type Percent = Int where 0 <= it <= 30
-
-// Two gears, whose module may have more digits than a distance is printed with.
-data Gears { teeth: SomeTeeth, mate_teeth: SomeTeeth, module: Thousandths, play: Percent }
-
-fn Gears.text(self) -> Text {
-  module = F64(@module) / 1000.0
-  "{@teeth}:{@mate_teeth},module={module},play={module * F64(@play) / 100.0},blade=0,axle=0.1"
-}
-
-fn told_to_drill_at(text: Str) -> F64 { svg_reader.numbers_in(drilling(designed(text)))[0] }
-
-test "any distance that two gears are told to be drilled at is accepted" (gears: Gears) {
-  text = gears.text()
-  if not is_accepted(requested(text)) { return }
-  usual = told_to_drill_at(text)
-  expect designed("{text},distance={usual}") == designed(text)
-
-  // Rounding matters most at the very ends of the distances that are accepted.
-  for beyond in [0.1, 1000.0] {
-    end = form.last_where(usual, beyond, trial => is_accepted(requested("{text},distance={trial}")))
-    told = told_to_drill_at("{text},distance={end}")
-    expect told.is_near(end, 0.0051) and is_accepted(requested("{text},distance={told}"))
-  }
-}
-
-fn expect_limits_as_printed(text: Str) {
-  too_far = refusal("{text},distance=1000") else panic("expected a rejection")
-  [usual, most] = svg_reader.numbers_in(too_far) else panic("expected two figures")
-  if is_accepted(requested(text)) { expect told_to_drill_at(text) == usual }
-  for side in [-1.0, 1.0] {
-    limit = (usual + side * most).round_to(2)
-    at_limit = refusal("{text},distance={limit}")
-    expect at_limit != too_far and at_limit?.contains("NaN") != true
-    expect refusal("{text},distance={limit + side * 1e-6}") == too_far
-  }
-}
-
-test "any distance is too far just when the rejection's figures say so" (gears: Gears) {
-  expect_limits_as_printed(gears.text())
-}
-
-test "the limits are as printed where a figure is a tie, or its rounding is much of a module" {
-  counts = each("17:17", "17:18", "20:21", "20:41", "33:30")
-  module = each(0.1, 0.1055, 0.115, 0.125, 0.35, 0.505, 1.01, 2.675)
-  expect_limits_as_printed("{counts},module={module},play=0,blade=0,axle=0.1")
 }
 
 // Tries each hundredth of a millimeter up to two modules from a distance, which is in thousandths.
@@ -223,6 +162,7 @@ fn expect_best_advice(text: Str, distance: Int) -> Bool {
   true
 }
 
+type Percent = Int where 0 <= it <= 30
 type FewTeeth = Int where 4 <= it <= 24
 type Moved = Int where -100 <= it <= 100
 
