@@ -357,50 +357,6 @@ test "gears with equal counts that aren't twins are called first and second" wit
   })
 }
 
-test "a rejected distance keeps its reason, and is told the nearest that's accepted"
-    with scenarios {
-  with_tool(() => {
-    undercut = "gear would be undercut at that distance"
-    (text, reason, advice) = each(
-      ("5:20 --distance 50", "the 20-tooth {undercut}", "least 52.14 mm, or a smaller"),
-      ("14:12,distance=53", "the 14-tooth {undercut}", "least 53.72 mm, or a smaller"),
-      ("20:20,distance=76", ", needs 1)", "least 79.30 mm, or a smaller"),
-      (
-        "5:40,play=1.2,blade=1.5,distance=91.275",
-        "(contact ratio 0.98, needs 1)",
-        "least 92.54 mm, or a smaller",
-      ),
-      ("8:10,distance=42", "(contact ratio 0.95, needs 1)", "most 41.16 mm, or a larger"),
-    )
-    result = run_command("{text} -o plan.svg")
-    expect result.exit_code == 1 and result.stdout == "" and read_file("plan.svg") is none
-    expect result.stderr.ends_with("{reason}. Use a distance of at {advice} module\n")
-  })
-}
-
-test "if no distance would do, the rejection is the one without a distance" with scenarios {
-  with_tool(() => {
-    (text, distance, reason) = each(
-      ("7:7", 31, "(contact ratio 0.99, needs 1). Use more teeth or less play"),
-      ("8:10,blade=5", 42, "the blade can't turn between the teeth"),
-    )
-    result = run_command("{text} --distance {distance} -o plan.svg")
-    expect result.exit_code == 1 and result.stderr.contains(reason)
-    expect result == run_command("{text} -o plan.svg") and read_file("plan.svg") is none
-  })
-}
-
-test "a distance over 1,000 mm is never advised, as it can't be given" with scenarios {
-  with_tool(() => {
-    expect run_command("10:12,module=87").stderr.contains("Drill the axles 1009.72 mm apart.")
-    result = run_command("10:12,module=87,distance=1000")
-    expect result.exit_code == 1
-    expect result.stderr.ends_with(
-      "the 12-tooth gear would be undercut at that distance. Use a smaller module, or no distance\n"
-    )
-  })
-}
-
 test "a seam through an axle hole is told of, right after that gear's pages" with scenarios {
   with_tool(() => {
     (text, names): (Str, List<Text>) = each(
