@@ -141,6 +141,8 @@ fn main() -> u8 {
   // Every rejection is reported, so that they can all be mended at once.
   var job = Job(options.paper), accepted = 0
   for at, wanted in requests {
+    invariant if Plan.new failed _ { accepted < at }
+
     designed = pair.design(wanted) catch rejection {
       report_rejection(options.pairs[at], words.why_rejected(advice.verdict(wanted, rejection)))
       continue

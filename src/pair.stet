@@ -76,6 +76,8 @@ fn check_undercut(request: Request, chosen: Setting, fitted: Part) {
 
 // A tip is full height unless it would chip, or dig into the other gear below its involute.
 fn tip_height(own: Form, other: Form, slack: F64) -> F64 {
+  claim if fails { fails Rejection.too_much_play }
+
   var limit = own.full_height()
   if other.kind is :gear and other.radius() is some(radius) {
     limit = min(limit, own.height_after(radius * pressure_angle.sin() + slack))
@@ -128,10 +130,13 @@ fn check_fit(gear: Part, mate: Part, sizes: request.Sizes) {
     never fails Rejection.axle_too_wide(_)
   }
 
-  // Pair's claim about the blade takes a long search without this.
+  // Pair's claims about the blade and the axle take a long search without these.
   claim if succeeds {
     sizes.blade < gear.widest_blade() and sizes.blade < mate.widest_blade()
   }
+
+  claim if succeeds { sizes.axle < 2.0 * gear.radius_at(gear.root()) }
+  claim if succeeds { misses_roots(sizes.axle, mate) }
 
   if mate.form.kind is :ring and tips_collide(gear, mate) { fail Rejection.ring_too_small }
 
