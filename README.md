@@ -1,21 +1,33 @@
 # Gear Cutting Templates
 
-`gears` draws full-size templates for wooden involute gears, ring gears and racks, to glue on a board and cut with a scroll saw. The drawing is one SVG sheet, or pages for a home printer. For each pair, it has:
+`gears` draws full-size templates for wooden gears, ring gears and racks, which you glue on a board and cut out with a scroll saw. You give it the tooth counts of each pair. It draws involute teeth that turn smoothly together, and tells you how far apart to drill the axles.
 
-- a template for each part, with spokes and an axle hole where they belong
-- on a ring's template, four dashed blue marks across the rim. Don't saw them. Once the middle has fallen out, join opposite marks to find the center.
-- for a gear under 18 teeth, a close-up of where it would be undercut, beside the shifted tooth that you get instead
-- the pair in mesh, with the distance to drill the axles at
+## Your first pair
 
-## Running it
+Build the program, and ask for a 12-tooth gear that drives a 36-tooth one:
 
-Build it with `stet build -o gears`. Then:
-
+    stet build -o gears
     ./gears 12:36 -o plan.svg
+
+That saves the drawing as plan.svg, and prints this summary:
+
+    12:36 (module 4 mm, play 0.4 mm, blade 0.3 mm)
+      Drill the axles 97.14 mm apart.
+      The ratio is 3 to 1, with 1.44 teeth in contact on average.
+      The 12-tooth gear is shifted out 1.19 mm to avoid undercut.
+      The 12-tooth gear is solid, as it has no room for 5 spokes.
+
+Print the drawing at 100%, and check that the ruler at the top is 100 mm long. Then glue the templates on, and saw down the middle of the line. For a home printer, `./gears 12:36 --paper a4 -o plan.html` makes pages instead of one long sheet.
+
+The drawing has a template for each part, with spokes and an axle hole where they belong. It also shows each pair in mesh, with the distance to drill at. A gear under 18 teeth would have its roots cut thin, which is called undercut, so its teeth are shifted outward, and a close-up shows the difference. A ring's template has four dashed blue marks across the rim. Don't saw them. Once the middle has fallen out, join opposite marks to find the center.
+
+## Choosing pairs and sizes
+
+One drawing can have several pairs:
+
     ./gears 10:ring40 14:rack12 --module 5 --play 0.5 --blade 0.4 -o plan.svg
     ./gears 8:64,module=3,spokes=6 9:27,play=0.2,blade=0 > clock.svg
     ./gears 10:30 8:32 --distance 80 -o hands.svg
-    ./gears 8:48 8:60 10:40 --paper a4 -o plan.html
 
 A pair is two tooth counts: `12:36` for two gears, `10:ring40` for a gear inside a ring, or `14:rack12` for a gear on a rack. An option applies to every pair, and a pair can have its own value after a comma. Lengths are in millimeters.
 
@@ -33,15 +45,7 @@ A pair is two tooth counts: `12:36` for two gears, `10:ring40` for a gear inside
 
 Blade packets use "width" for the depth from teeth to back, and that number gives gears that jam. So measure a test cut. If a pair's blade is over 0.6 mm, it's still drawn, but its summary and its heading end with a warning.
 
-The drawing goes to standard output, or to the file after `-o`. It's never a PDF, so a name ending in `.pdf` is a wrong command line. A summary goes to standard error:
-
-    12:36 (module 4 mm, play 0.4 mm, blade 0.3 mm)
-      Drill the axles 97.14 mm apart.
-      The ratio is 3 to 1, with 1.44 teeth in contact on average.
-      The 12-tooth gear is shifted out 1.19 mm to avoid undercut.
-      The 12-tooth gear is solid, as it has no room for 5 spokes.
-
-Print at 100%, and measure the ruler at the top. Without `--paper`, the drawing is one sheet, as large as it has to be.
+The drawing goes to standard output, or to the file after `-o`, and the summary goes to standard error. The drawing is never a PDF, so a name ending in `.pdf` is a wrong command line. Without `--paper`, it's one sheet, as large as it has to be.
 
 A pair is rejected if one tooth would let go before the next takes over, the blade can't turn between the teeth, a gear's tips would hit its ring's, the axle hole would cut through the roots, a chosen distance is too far from the usual one or would undercut a gear, or with `--paper`, a template would take over 50 pages. Then nothing is drawn, and the exit code is 1. It's 2 for a wrong command line, and 3 if the drawing can't be written. If standard output is a pipe whose reader stops early, as with `| head`, the program ends quietly with 141, like other commands.
 
@@ -67,57 +71,30 @@ If two pairs have to share their axles, or your frame is already drilled, give `
 
 Each pair starts a new page. A template is always full size, and is only split if it won't fit on one page, either upright or turned a quarter turn. A meshed view that's too large is shrunk and labeled "not to scale", but its dimensions are true.
 
-## What's proved, and what's only tested
+## What you can rely on
 
-The program's trigonometry isn't proved. So **it's only tested that the gears turn without jamming, and have the play that you asked for.** Some other rules are checked as the program runs, and some are proved outright.
+**It's only tested, and not proved, that the gears turn without jamming and have the play that you asked for.** The proofs cover the program's decisions about sizes and pages. They don't cover its trigonometry, how it reads your sizes, or the lines and words that it prints. No test uses a real printer or saw.
 
-Three gaps apply to all the rules below, and only tests cover them:
-- Reading your sizes from the command line.
-- Turning a part's measurements into its outline, and putting lines and words on the page and in the summary.
-- That a good pair is accepted, and that any limit in a rejection is right.
+### Proved
+These hold for every input.
+- An accepted pair is designed with the kinds of part, the tooth counts and the module that you asked for, and a ring or a rack with your rim. Two parts that differ are given different names.
+- A gear that isn't fitted to a distance is shifted by the least that keeps a 20° rack from undercutting it, and not at all from 18 teeth up.
+- If you choose a distance, the pair is designed for that distance, or for one that's the same to two decimals.
+- A template of a given size gets the fewest pages that hold it, upright or turned a quarter turn, and never over 50.
+- If a pair's blade is over 0.6 mm, its heading ends with the warning.
+- No drawing is printed or saved if any pair is rejected or can't be read, or if the file's name has an ending that's refused. Once the command line is read, the exit code is only 0 if the drawing was written.
 
-**Checked on every run.** It's proved that nothing skips these checks. The formulas that they use, such as those for the contact ratio and for where the roots are, are only tested.
-- A pair is only accepted if the next tooth takes over before the last lets go: its contact ratio is at least 1.
-- A pair is only accepted if the blade fits between the teeth, the axle holes miss the roots, and a gear's tips miss its ring's.
-- A pair with a chosen distance is only accepted if neither gear is shifted in so far that a 20° rack would undercut it.
-- The teeth on every outline are counted, and have to be as many as its part has.
-- Every cutout is measured. It has to leave at least the chosen thickness around the axle hole and under the roots, after the blade's share, and it mustn't cut the hub loose. The spokes' width, and that a gear with room gets cutouts at all, are only tested.
+### Checked on every run
+It's proved that nothing skips these checks.
+- A pair is only accepted if the next tooth takes over before the last lets go, the blade fits between the teeth, the axle holes miss the roots, a gear's tips miss its ring's, and no gear is undercut.
+- The teeth on every outline are counted. Every cutout is measured, and has to leave your hub and rim after the blade's share. If either check ever failed, that would be a bug, and the program would stop with exit code 101 before it wrote anything.
 
-If one of the last two ever failed, that would be a bug, and the program would stop with exit code 101 before it wrote anything.
+### Only tested
+Tests read the drawing back, saw the templates out by taking half a blade from each side of the line, and turn them on their axles. Most use gears of up to about 60 teeth, and a few go up to 1,000. Larger ones are only drawn, under the checks above.
+- At the distance that the drawing gives, whether the usual one or yours, the parts touch and don't overlap with the play taken up either way, to within 0.008 mm.
+- The formulas behind the checks above agree with the sawn parts and with gear handbooks. So a good pair is accepted, and the limit or the distance that a rejection advises is right.
+- Each outline is one closed path that doesn't cross itself. The sawn wood has its spokes and a centered axle hole, a ring keeps its marks, and two racks butt together.
+- Templates are full size, no figure covers another, and the ruler, labels, dimensions and warnings agree with what's drawn. The width of text is estimated, since your viewer chooses the font.
+- Pages joined on their crosses show just the lines of the single sheet, to within about 0.001 mm, and nothing is printed in a margin. Chromium prints the right number of sheets, and no other browser is tried.
 
-**Proved.**
-- An accepted pair has the kinds of part, the tooth counts and the module that you asked for. A ring or a rack is given your rim.
-- Two parts of a pair that differ are given different names. That each template, footer and line has its own part's name is only tested.
-- Each part's flanks are set to go down as far as its mate's tips come.
-- The room that's set aside for cutouts leaves your hub and rim, and at most 0.02 mm more. A cutout may not fill that room, so the wood can be thicker.
-- A gear is shifted by the least that keeps a 20° rack from undercutting it, and not at all from 18 teeth up. The exception is the gear that's shifted to fit a distance, which is checked as above.
-- If you choose a distance, that's the distance to drill at, before it's rounded for printing. The exception is one that's the same, to two decimals, as the distance that the pair gets without it. That the gears run there, and the limit of one module, are only tested. So is the distance to drill at when you don't choose one.
-- A rejection never blames the axle if its hole is inside the roots of each of the pair's gears. If no distance would do, those are the gears at the usual distance.
-- If a pair's blade is over 0.6 mm, its heading ends with the warning, on one sheet or on pages. The number in the warning, and that other pairs get none, are only tested.
-- A template is given the fewest pages that hold it, upright or turned a quarter turn, with 10 mm overlaps. So it's never split if it fits on one page in one of those two ways, and it's only turned if that saves pages. Measuring the template and the room on a page is only tested.
-- No template is given over 50 pages.
-- If any pair is rejected, no drawing is printed or saved, and the exit code is 1. The same goes for a pair that can't be read, with 2.
-- Nothing is saved under a name that ends in `.pdf`, nor pages under one that ends in `.svg`, and the exit code is 2.
-- Once the command line is read, the exit code is only 0 if the drawing was written, and it's 3 if the write returns an error. A closed pipe on standard output ends the program before that, which is only tested.
-
-**Only tested.** Tests read the SVG back, and saw the templates out by taking half a blade from each side of the line.
-- The sawn parts are put on axles at their crosshairs, as far apart as the drawing says, and turned. With the requested play taken up either way, they touch and don't overlap at each position that's tried, to within 0.008 mm. So do the outlines before they're printed, to within 0.005 mm.
-- Pairs with a chosen distance are sawn and turned in the same way, from a module closer to a module farther. A close-up shows the tooth that's on the template.
-- A distance up to 1,000 mm that you're told to drill two gears at is accepted, and the usual one gives the usual drawing. A distance is too far just when the rejection's figures say so.
-- The distance that a rejection advises is the nearest that's accepted, as found by trying every hundredth of a millimeter.
-- The sawn teeth have the contact ratio that was worked out, and a pair is accepted right up to where it falls to 1.
-- A ring is rejected as too small just when the corners of its gear's tips would scrape it.
-- An axle is accepted right up to the sawn roots, and rejected beyond them.
-- Each part's outline is one closed path that doesn't cross itself, and no sawn tooth is cut in under its flanks.
-- The sawn wood has its hub, rim and spokes, its axle hole is on its center, and two racks butt together.
-- A sawn ring keeps all four marks, lines through opposite ones cross at its center, and none is painted over a saw line.
-- The ruler, the templates' labels and the dimensions agree with what's drawn, and a shift is never given as 0.00 mm.
-- Every pair is on the page at full size, no figure covers another, and no template's line is painted over. The width of text is estimated, since the viewer chooses the font.
-- A split template's pages are joined on their crosses, and show just the lines of the single sheet, to within about 0.001 mm. Trim lines and crosses are painted under those lines.
-- A gear gets the warning about a seam just when a printed trim line crosses its axle hole.
-- Every page has its ruler and its footer, and nothing is printed in a margin. Other figures are whole and don't cover each other, captions are clear of lines, and a shrunk view keeps its dimensions.
-- Chromium prints as many sheets as the summary says, of the right paper. That test is skipped without Chromium, and no other browser is tried.
-- Flanks follow an unwinding string, and shifts and distances match gear handbooks.
-- A rack's tip cuts into an unshifted small gear, and misses the shifted one.
-
-Most tests that saw and turn use gears of up to about 60 teeth, and one uses five pairs of up to 1,000. The largest pairs are only drawn, under the checks above. No test uses a real printer or saw.
+To see every claim, run `stet prove --list-claims`. To run the tests, use `stet test --scripts`, which skips the one that prints if there's no Chromium.
